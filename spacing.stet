@@ -1,0 +1,43 @@
+// The arithmetic that chooses labels. It knows nothing of the list that they're for.
+//
+// A label is any 64-bit word but 0. Its high half is the group, and its low half is the position.
+
+must not panic
+
+pub const position_bits = 32
+const group_size: u64 = 1 << position_bits
+const max_label = u64.max_value()
+
+// A number of items that are labeled together.
+pub type Count = u64 where 1 <= it < 1 << 32
+
+// Labels for a row of items: first, first + step, first + 2 * step, and so on.
+pub data Spacing { first: u64, step: u64 }
+
+// Whether the labels for count items rise, and all lie above `below` and no higher than `top`.
+pub spec fn Spacing.lies_within(self, count: Int, below: Int, top: Int) -> Bool {
+  @step >= 1 and below < @first and @first + (count - 1) * @step <= top
+}
+
+// The free labels between two neighbors, which are those above `below`, up to and including `top`.
+// At the front of the list `below` is 0, and at the back `top` is the highest label.
+pub data Gap { below: u64, top: u64 } where below <= top
+
+// Chooses labels for count items in the gap, or returns none if it has too few.
+pub fn Gap.fit(self, count: Count) -> Spacing? {
+  claim (result is not none) == (@top - @below >= count)
+  claim if result is some(spacing) { spacing.lies_within(count, @below, @top) }
+
+  free = @top - @below
+  if free < count { return none }
+  var step = (free - count) / (count + 1) + 1
+
+  // Lists mostly grow at their ends, where taking half of what's left would last only 63 times. So
+  // an item there goes just one group past its neighbor.
+  is_front = @below == 0
+  is_back = @top == max_label
+  if is_front != is_back { step = min(step, group_size) }
+
+  first = if is_front and not is_back { @top - (count * step - 1) } else { @below + step }
+  Spacing { first, step }
+}

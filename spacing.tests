@@ -1,0 +1,26 @@
+const middle: u64 = 1 << 63
+
+test "the first item of a list goes in the middle" {
+  expect Gap { below: 0, top: max_label }.fit(1)?.first == middle
+}
+
+test "items share a gap evenly" {
+  expect Gap { below: 100, top: 199 }.fit(1) == Spacing { first: 150, step: 50 }
+  expect Gap { below: 100, top: 199 }.fit(3) == Spacing { first: 125, step: 25 }
+}
+
+test "a gap is used down to its last label" {
+  expect Gap { below: 7, top: 10 }.fit(3) == Spacing { first: 8, step: 1 }
+  expect Gap { below: 7, top: 10 }.fit(4) is none
+  expect Gap { below: 7, top: 7 }.fit(1) is none
+  expect Gap { below: 0, top: 1 }.fit(1)?.first == 1
+  expect Gap { below: max_label - 1, top: max_label }.fit(1)?.first == max_label
+}
+
+test "items at an end of the list go one group apart" {
+  expect Gap { below: middle, top: max_label }.fit(2)
+    == Spacing { first: middle + group_size, step: group_size }
+
+  expect Gap { below: 0, top: middle - 1 }.fit(2)
+    == Spacing { first: middle - 2 * group_size, step: group_size }
+}
