@@ -41,3 +41,36 @@ pub fn Gap.fit(self, count: Count) -> Spacing? {
   first = if is_front and not is_back { @top - (count * step - 1) } else { @below + step }
   Spacing { first, step }
 }
+
+// The labels that differ only in the bits of `mask`. Their number is a power of two, and the lowest
+// is a multiple of it.
+pub data Range { low: u64, mask: u64 } where mask <= max_label - low
+
+pub fn Range.high(self) -> u64 { @low + @mask }
+
+// Whether the range has more than count * count labels. A larger range has to be sparser, so that
+// spreading it leaves each of its halves well under their own limit. That's why relabelings are few
+// on average.
+pub fn Range.is_sparse_for(self, count: Count) -> Bool { count * count <= @mask }
+
+// Returns the smallest aligned range that holds the label and is sparse enough for count items.
+pub fn sparse_range(label: u64, count: Count) -> Range {
+  spec size = result.mask + 1
+
+  claim result.low <= label <= result.high()
+  claim size == 1 << result.mask.bit_width() and result.low % size == 0
+  claim size / 2 <= count * count < size
+
+  mask = max_label >> (count * count).leading_zeros()
+  Range { low: label & ~mask, mask }
+}
+
+// Spreads count items evenly over the range, with half a step to spare at each end.
+pub fn Range.spread(self, count: Count) -> Spacing {
+  proved require @is_sparse_for(count)
+  claim result.lies_within(count, @low, @high())
+  claim result.step >= count and result.step == @mask / count
+
+  step = @mask / count
+  Spacing { first: @low + step.ceil_div(2), step }
+}

@@ -24,3 +24,22 @@ test "items at an end of the list go one group apart" {
   expect Gap { below: 0, top: middle - 1 }.fit(2)
     == Spacing { first: middle - 2 * group_size, step: group_size }
 }
+
+test sparse_range {
+  0x1234, 1             => Range { low: 0x1234, mask: 1 }
+  0x1234, 3             => Range { low: 0x1230, mask: 0xf }
+  0x1234, 4             => Range { low: 0x1220, mask: 0x1f }
+  max_label, 15         => Range { low: max_label - 0xff, mask: 0xff }
+  0x1234, (1 << 32) - 1 => Range { low: 0, mask: max_label }
+}
+
+test "a range is spread evenly" {
+  expect Range { low: 64, mask: 31 }.spread(5) == Spacing { first: 67, step: 6 }
+}
+
+test "the longest possible list can be spread, and nothing gets the label 0" {
+  expect Range { low: 0, mask: max_label }.spread((1 << 32) - 1)
+    == Spacing { first: (1 << 31) + 1, step: (1 << 32) + 1 }
+
+  expect Range { low: 0, mask: 1 }.spread(1).first == 1
+}
