@@ -6,7 +6,7 @@ must not panic
 
 pub const position_bits = 32
 const group_size: u64 = 1 << position_bits
-const max_label = u64.max_value()
+pub const max_label = u64.max_value()
 
 // A number of items that are labeled together.
 pub type Count = u64 where 1 <= it < 1 << 32

@@ -1,0 +1,82 @@
+// Builds a list whose items have these labels, to reach crowds that would take billions of calls.
+fn list_with(labels: [u64]) -> OrderedList {
+  var list = OrderedList.new()
+  for label in labels {
+    item = list.insert(:last, _ => {}) catch _ { panic("a short list has room") }
+    list.nodes[item.slot].label = label
+  }
+
+  list
+}
+
+fn OrderedList.labels(self) -> List<u64> { @items().map(item => @nodes[item.slot].label) }
+
+fn OrderedList.at(self, index: Int) -> Item {
+  @items().get(index) else panic("the list is shorter than the test expects")
+}
+
+fn no_report(change: Relabeling) { panic("nothing should be relabeled, but there was {change}") }
+
+test "an empty list has no items" {
+  list = OrderedList.new()
+  expect list.size == 0 and list.first() is none and list.last() is none
+  expect list.items().count() == 0
+}
+
+test "items go where they're put" {
+  var list = OrderedList.new()
+  b = list.insert(:last, no_report)
+  e = list.insert(:last, no_report)
+  a = list.insert(:first, no_report)
+  c = list.insert(:after(b), no_report)
+  d = list.insert(:before(e), no_report)
+
+  expect list.items().list() == [a, b, c, d, e] and list.size == 5
+  expect list.first() == a and list.last() == e
+  expect list.next(b) == c and list.next(e) is none
+  expect list.previous(b) == a and list.previous(a) is none
+  expect list.precedes(a, d) and not list.precedes(d, a) and not list.precedes(c, c)
+}
+
+test "an item at an end starts a group, and one in between takes a position" {
+  var list = OrderedList.new()
+  a = list.insert(:last, no_report)
+  c = list.insert(:last, no_report)
+  b = list.insert(:after(a), no_report)
+  halves = [a, b, c].map(item => (list.label(item).group(), list.label(item).position()))
+  expect halves == [(0x8000_0000, 0), (0x8000_0000, 0x8000_0000), (0x8000_0001, 0)]
+}
+
+test "the last free label is used before anything is relabeled" {
+  var list = list_with([1000, 1002])
+  _ = list.insert(:after(list.at(0)), no_report)
+  expect list.labels() == [1000, 1001, 1002]
+}
+
+test "a crowd is spread over the smallest sparse range, and only what changed is reported" {
+  // With the new item, 64 to 79 has 4 items in 16 labels, and 64 to 95 has 5 in 32.
+  var list = list_with([63, 67, 68, 69, 95, 96]), changes = List<Relabeling>()
+  _ = list.insert(:after(list.at(1)), change => changes.push(change))
+  expect list.labels() == [63, 67, 73, 79, 85, 91, 96]
+  expect changes == [
+    Relabeling { item: list.at(3), from: 68, to: 79 },
+    Relabeling { item: list.at(4), from: 69, to: 85 },
+    Relabeling { item: list.at(5), from: 95, to: 91 },
+  ]
+}
+
+test "there's room before the lowest label and after the highest" {
+  var list = list_with([1, max_label])
+  _ = list.insert(:first, _ => {})
+  _ = list.insert(:last, _ => {})
+  expect list.labels() == [2, 5, max_label - 5, max_label - 2]
+}
+
+test "an item that a list never had is refused" {
+  var list = list_with([10]), longer = list_with([10, 20])
+  stranger = longer.at(1)
+  expect not list.has(stranger)
+  expect list.label(stranger) fails :unknown_item
+  expect list.insert(:after(stranger), no_report) fails :unknown_item
+  expect list.labels() == [10] and list.size == 1
+}
