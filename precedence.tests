@@ -1,3 +1,6 @@
+import random
+import ./model { Checked, Spot, Step }
+
 // Builds a list whose items have these labels, to reach crowds that would take billions of calls.
 fn list_with(labels: [u64]) -> OrderedList {
   var list = OrderedList.new()
@@ -79,4 +82,56 @@ test "an item that a list never had is refused" {
   expect list.label(stranger) fails :unknown_item
   expect list.insert(:after(stranger), no_report) fails :unknown_item
   expect list.labels() == [10] and list.size == 1
+}
+
+// The labels that a crowd starts from. The middle two put it across a boundary that only a large
+// range spans.
+table Crowd     | start: u64 {
+  front         | 1
+  across_groups | (5 << 32) - 4
+  across_halves | (1 << 63) - 4
+  back          | max_label - 11
+}
+
+// Has an item at each of 12 consecutive labels, apart from those whose bit is set in `holes`.
+fn crowded_list(crowd: Crowd, holes: u16) -> OrderedList {
+  var labels = List<u64>()
+  for offset in 0..12 {
+    if (holes >> offset) % 2 == 0 { labels.push(crowd.start + u64(offset)) }
+  }
+
+  list_with(labels)
+}
+
+test "a new list agrees with the plain version" (steps: List<Step>) {
+  var checked = Checked.new(OrderedList.new())
+  for step in steps { checked.take_step(step) }
+}
+
+test "a crowded list agrees with the plain version" (crowd: Crowd, holes: u16, steps: List<Step>) {
+  var checked = Checked.new(crowded_list(crowd, holes))
+  for step in steps { checked.take_step(step) }
+}
+
+// Generated lists of steps are too short to crowd a range again after it has been spread.
+test "a long run of steps in one neighborhood agrees with the plain version" {
+  crowd = each(Crowd.all)
+  var checked = Checked.new(crowded_list(crowd, 0)), rng = random.new(each(1, 2))
+  for _ in 0..250 {
+    checked.take_step(:insert(spot_in(crowd, checked.list.size, edit rng)))
+  }
+
+  expect checked.spreads >= 10
+}
+
+// Picks a spot at or beside the heart of the crowd.
+fn spot_in(crowd: Crowd, size: Size, edit rng: random.Rng) -> Spot {
+  heart = match crowd {
+    :front => 0
+    :across_groups | :across_halves => size / 2
+    :back => size - 2
+  }
+
+  index = u16(heart + rng.below(2))
+  if rng.chance(0.5) { :before(index) } else { :after(index) }
 }

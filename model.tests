@@ -1,0 +1,117 @@
+// A plain version of the list, which checks every rule in NOTES.md after each call. It uses only
+// what a caller can, and does its arithmetic by division and not by masks.
+import ./precedence { Item, Label, OrderedList, Place, Relabeling }
+
+const label_count: i128 = 1 << 64
+
+// A list, with what its caller knows: the order that it asked for, and its saved labels.
+pub type Checked {
+  pub readonly list: OrderedList,
+  order: List<Item>,
+  saved: Map<Item, Label>,
+  pub readonly spreads: Int = 0,  // The calls that found no gap.
+}
+
+// A place that names its item by an index, which wraps around so that any number will do.
+pub type Spot = first | last | before(u16) | after(u16)
+
+pub type Step = insert(Spot)
+
+pub fn Checked.new(take list: OrderedList) -> Checked {
+  order = list.items().list()
+  var saved = Map<Item, Label>()
+  for item in order { saved[item] = list.label(item) }
+  Checked { list, order, saved }
+}
+
+pub fn Checked.take_step(edit self, step: Step) {
+  match step {
+    :insert(spot) => @insert(spot)
+  }
+
+  @expect_agreement()
+}
+
+fn Checked.insert(edit self, spot: Spot) {
+  (place, at) = @resolve(spot)
+  others = @words(@order)
+  var changes = List<Relabeling>()
+  item = @list.insert(place, change => changes.push(change))
+  expect not @order.has(item)
+
+  @apply(changes)
+  @order.insert(at, item)
+  @saved[item] = @list.label(item)
+  @expect_least_relabeling(others, at, @words(@order))
+}
+
+// Returns the place, and the number of items that are before it.
+fn Checked.resolve(self, spot: Spot) -> (Place, Int) {
+  size = @order.size
+  match spot {
+    :before(n) if size > 0 => (:before(@order[Int(n) % size]), Int(n) % size)
+    :after(n) if size > 0 => (:after(@order[Int(n) % size]), Int(n) % size + 1)
+    :last => (:last, size)
+    else => (:first, 0)
+  }
+}
+
+fn Checked.words(self, items: [Item]) -> List<i128> { items.map(item => i128(u64(@saved[item]))) }
+
+// Keeps the saved labels in step, from the reports alone.
+fn Checked.apply(edit self, changes: [Relabeling]) {
+  expect Set.of(changes.map(change => change.item)).size == changes.size
+  for change in changes {
+    expect @saved.get(change.item) == change.from and change.to != change.from
+    @saved[change.item] = change.to
+  }
+}
+
+fn Checked.expect_agreement(self) {
+  expect @list.items().list() == @order and @list.size == @order.size
+  expect @list.first() == @order.first() and @list.last() == @order.last()
+  for at, item in @order {
+    expect @list.label(item) == @saved[item]
+    expect @list.previous(item) == @order.get(at - 1) and @list.next(item) == @order.get(at + 1)
+    if @order.get(at + 1) is some(next) {
+      expect @saved[item] < @saved[next]
+      expect @list.precedes(item, next) and not @list.precedes(next, item)
+    }
+  }
+}
+
+// Some items have arrived at index `at`, among others that had the labels `before`. `after` has
+// everyone's labels now.
+fn Checked.expect_least_relabeling(edit self, before: [i128], at: Int, after: [i128]) {
+  arrivals = after.size - before.size
+  below: i128 = before.get(at - 1) else 0
+  above = before.get(at) else label_count
+  if above - below - 1 >= arrivals {
+    expect after[..at] + after[at + arrivals..] == before
+    return
+  }
+
+  @spreads += 1
+  var size: i128 = 1
+  loop {
+    low = below - below % size
+    start = before.count(label => label < low)
+    end = before.count(label => label < low + size)
+    count = end - start + arrivals
+    if count * count < size {
+      expect after[..start] == before[..start] and after[end + arrivals..] == before[end..]
+      expect_even(after[start..end + arrivals], low, size)
+      return
+    }
+
+    size *= 2
+  }
+}
+
+// The labels are in the range, equally far apart, and about as far apart as it allows.
+fn expect_even(labels: [i128], low: i128, size: i128) {
+  expect labels.all(label => low <= label < low + size)
+  step = labels[1] - labels[0]
+  expect step >= size / labels.size - 1
+  for at in 1..labels.size { expect labels[at] - labels[at - 1] == step }
+}
