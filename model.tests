@@ -9,13 +9,14 @@ pub type Checked {
   pub readonly list: OrderedList,
   order: List<Item>,
   saved: Map<Item, Label>,
+  removed: List<Item> = [],
   pub readonly spreads: Int = 0,  // The calls that found no gap.
 }
 
 // A place that names its item by an index, which wraps around so that any number will do.
 pub type Spot = first | last | before(u16) | after(u16)
 
-pub type Step = insert(Spot)
+pub type Step = insert(Spot) | remove(u16)
 
 pub fn Checked.new(take list: OrderedList) -> Checked {
   order = list.items().list()
@@ -27,6 +28,7 @@ pub fn Checked.new(take list: OrderedList) -> Checked {
 pub fn Checked.take_step(edit self, step: Step) {
   match step {
     :insert(spot) => @insert(spot)
+    :remove(n) => if not @order.is_empty() { @remove(Int(n) % @order.size) }
   }
 
   @expect_agreement()
@@ -37,12 +39,19 @@ fn Checked.insert(edit self, spot: Spot) {
   others = @words(@order)
   var changes = List<Relabeling>()
   item = @list.insert(place, change => changes.push(change))
-  expect not @order.has(item)
+  expect not @order.has(item) and not @removed.has(item)
 
   @apply(changes)
   @order.insert(at, item)
   @saved[item] = @list.label(item)
   @expect_least_relabeling(others, at, @words(@order))
+}
+
+fn Checked.remove(edit self, at: Int) {
+  item = @order.remove(at)
+  @list.remove(item)
+  _ = @saved.swap_remove(item)
+  @removed.push(item)
 }
 
 // Returns the place, and the number of items that are before it.
@@ -70,6 +79,7 @@ fn Checked.apply(edit self, changes: [Relabeling]) {
 fn Checked.expect_agreement(self) {
   expect @list.items().list() == @order and @list.size == @order.size
   expect @list.first() == @order.first() and @list.last() == @order.last()
+  expect not @removed.any(item => @list.has(item))
   for at, item in @order {
     expect @list.label(item) == @saved[item]
     expect @list.previous(item) == @order.get(at - 1) and @list.next(item) == @order.get(at + 1)

@@ -27,8 +27,8 @@ claim every a: Label {
 // Refers to an item, whatever happens to its label. Use it only with the list that it came from.
 //
 // No two items in a list share a slot, and slots count up from 1, so a slot can index your own List
-// of names or saved labels.
-pub type Item { pub readonly slot: u32 }
+// of names or saved labels. A removed item's slot is used again, by an Item that isn't equal to it.
+pub type Item { pub readonly slot: u32, generation: u32 }
 
 Item is Equal
 
@@ -55,7 +55,12 @@ const ends: u32 = 0
 // The label of a node that isn't in the order. It's below every item's.
 const no_label: u64 = 0
 
-type Node { label: u64, previous: u32, next: u32 }
+// A slot that reaches this generation is never used again, since starting over would revive its old
+// items.
+const last_generation = u32.max_value()
+
+// The generation counts the items that have been removed from this slot.
+type Node { label: u64 = no_label, previous: u32 = ends, next: u32 = ends, generation: u32 = 0 }
 
 // Two neighboring nodes, which items are about to go between.
 data Neighbors { previous: u32, next: u32 }
@@ -63,14 +68,18 @@ data Neighbors { previous: u32, next: u32 }
 // Nodes that are linked to each other, from first to last.
 data Run { first: u32, last: u32, count: Count }
 
-pub type OrderedList { nodes: List<Node>, pub readonly size: Size }
-
-pub fn OrderedList.new() -> OrderedList {
-  OrderedList { nodes: [Node { label: no_label, previous: ends, next: ends }], size: 0 }
+pub type OrderedList {
+  nodes: List<Node>,
+  vacant: u32 = ends,  // The first slot to use again. Each one's `next` leads to another.
+  pub readonly size: Size = 0,
 }
 
+pub fn OrderedList.new() -> OrderedList { OrderedList { nodes: [Node {}] } }
+
 pub fn OrderedList.has(self, item: Item) -> Bool {
-  @nodes.get(item.slot) is some(node) and node.label != no_label
+  @nodes.get(item.slot) is some(node)
+    and node.generation == item.generation
+    and node.label != no_label
 }
 
 // Returns the item's current label. It stays current until a change to it is reported.
@@ -110,7 +119,18 @@ pub fn OrderedList.insert(edit self, place: Place, report: fn(Relabeling)) -> It
   slot = @new_slot()
   @size += 1
   @put(Run { first: slot, last: slot, count: 1 }, neighbors, report)
-  Item { slot }
+  Item { slot, generation: @nodes[slot].generation }
+}
+
+// Removes an item. No other item's label changes.
+pub fn OrderedList.remove(edit self, item: Item) fails Refusal {
+  Node { previous, next, .. } = @node(item)
+  @link(previous, next)
+  @size -= 1
+
+  generation = item.generation + 1
+  @nodes[item.slot] = Node { next: @vacant, generation }
+  if generation < last_generation { @vacant = item.slot }
 }
 
 fn OrderedList.node(self, item: Item) -> read Node {
@@ -119,7 +139,7 @@ fn OrderedList.node(self, item: Item) -> read Node {
 }
 
 fn OrderedList.item_in(self, slot: u32) -> Item? {
-  if slot == ends { none } else { Item { slot } }
+  if slot == ends { none } else { Item { slot, generation: @nodes[slot].generation } }
 }
 
 fn OrderedList.neighbors_at(self, place: Place) -> Neighbors {
@@ -132,8 +152,9 @@ fn OrderedList.neighbors_at(self, place: Place) -> Neighbors {
 }
 
 fn OrderedList.new_slot(edit self) -> u32 {
+  if @vacant != ends { return replace(edit @vacant, @nodes[@vacant].next) }
   slot = u32.of(@nodes.size) else fail Refusal.full
-  @nodes.push(Node { label: no_label, previous: ends, next: ends })
+  @nodes.push(Node {})
   slot
 }
 
@@ -204,7 +225,8 @@ fn OrderedList.assign(
     to = spacing.first + index * spacing.step
     from = replace(edit node.label, to)
     if from != to and from != no_label {
-      report(Relabeling { item: Item { slot }, from: Label(from), to: Label(to) })
+      item = Item { slot, generation: node.generation }
+      report(Relabeling { item, from: Label(from), to: Label(to) })
     }
 
     slot = node.next

@@ -75,6 +75,58 @@ test "there's room before the lowest label and after the highest" {
   expect list.labels() == [2, 5, max_label - 5, max_label - 2]
 }
 
+test "a removed item is refused, even after its slot has been used again" {
+  var list = list_with([10, 20, 30])
+  (kept, gone) = (list.at(0), list.at(1))
+  list.remove(gone)
+  expect list.labels() == [10, 30]
+  expect list.insert(:after(kept), no_report).slot == gone.slot
+
+  before = copy list
+  expect not list.has(gone)
+  expect list.label(gone) fails :unknown_item
+  expect list.precedes(gone, kept) fails :unknown_item
+  expect list.precedes(kept, gone) fails :unknown_item
+  expect list.next(gone) fails :unknown_item
+  expect list.previous(gone) fails :unknown_item
+  expect list.remove(gone) fails :unknown_item
+  expect list.insert(each(Place.before(gone), Place.after(gone)), no_report) fails :unknown_item
+  expect list == before
+}
+
+test "a removed item's label is free for the next one" {
+  var list = list_with([10, 11, 12])
+  list.remove(list.at(1))
+  _ = list.insert(:after(list.at(0)), no_report)
+  expect list.labels() == [10, 11, 12]
+}
+
+test "a steady turnover of items needs no more memory" {
+  var list = list_with([10, 20, 30])
+  for _ in 0..100 {
+    for _ in 0..3 { list.remove(list.at(0)) }
+    for _ in 0..3 { _ = list.insert(:last, no_report) }
+  }
+
+  expect list.nodes.size == 4
+}
+
+// No generated test would get this far, so it starts just short of the limit.
+test "a slot is retired before its generation can start over" {
+  var list = list_with([10])
+  list.nodes[1].generation = last_generation - 1
+  list.remove(list.at(0))
+  expect list.insert(:last, no_report).slot == 2
+}
+
+test "an item from a copy of the list isn't found in a vacant slot" {
+  var list = list_with([10])
+  list.remove(list.at(0))
+  var other = copy list
+  stranger = other.insert(:last, no_report)
+  expect list.remove(stranger) fails :unknown_item
+}
+
 test "an item that a list never had is refused" {
   var list = list_with([10]), longer = list_with([10, 20])
   stranger = longer.at(1)
@@ -118,10 +170,17 @@ test "a long run of steps in one neighborhood agrees with the plain version" {
   crowd = each(Crowd.all)
   var checked = Checked.new(crowded_list(crowd, 0)), rng = random.new(each(1, 2))
   for _ in 0..250 {
-    checked.take_step(:insert(spot_in(crowd, checked.list.size, edit rng)))
+    checked.take_step(step_in(crowd, checked.list.size, edit rng))
   }
 
   expect checked.spreads >= 10
+}
+
+fn step_in(crowd: Crowd, size: Size, edit rng: random.Rng) -> Step {
+  match rng.below(10) {
+    0 => :remove(u16(rng.below(size)))
+    else => :insert(spot_in(crowd, size, edit rng))
+  }
 }
 
 // Picks a spot at or beside the heart of the crowd.
