@@ -22,3 +22,8 @@
 5. My items stay in the order that I put them in. None is lost or doubled, and a removed one is never
    mistaken for another.
 6. A call that's refused changes nothing and reports nothing.
+
+## Other rules
+- The range that's spread is the one around the label just before the insertion point. At the front of
+  the list, it's the one that starts at 0.
+- If a call has more than one thing wrong, `unknown_item` comes first, and then `backward_run`.

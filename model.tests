@@ -1,6 +1,6 @@
 // A plain version of the list, which checks every rule in NOTES.md after each call. It uses only
 // what a caller can, and does its arithmetic by division and not by masks.
-import ./precedence { Item, Label, OrderedList, Place, Relabeling }
+import ./precedence { Item, Label, OrderedList, Place, Refusal, Relabeling }
 
 const label_count: i128 = 1 << 64
 
@@ -16,7 +16,7 @@ pub type Checked {
 // A place that names its item by an index, which wraps around so that any number will do.
 pub type Spot = first | last | before(u16) | after(u16)
 
-pub type Step = insert(Spot) | remove(u16)
+pub type Step = insert(Spot) | remove(u16) | move_run(u16, u16, Spot)
 
 pub fn Checked.new(take list: OrderedList) -> Checked {
   order = list.items().list()
@@ -29,6 +29,9 @@ pub fn Checked.take_step(edit self, step: Step) {
   match step {
     :insert(spot) => @insert(spot)
     :remove(n) => if not @order.is_empty() { @remove(Int(n) % @order.size) }
+    :move_run(first, last, spot) => if not @order.is_empty() {
+      @move_run(Int(first) % @order.size, Int(last) % @order.size, spot)
+    }
   }
 
   @expect_agreement()
@@ -52,6 +55,37 @@ fn Checked.remove(edit self, at: Int) {
   @list.remove(item)
   _ = @saved.swap_remove(item)
   @removed.push(item)
+}
+
+fn Checked.move_run(edit self, first: Int, last: Int, spot: Spot) {
+  (place, at) = @resolve(spot)
+  var changes = List<Relabeling>(), refusal: Refusal? = none
+  @list.move_run(@order[first], @order[last], place, change => changes.push(change)) catch reason {
+    refusal = reason
+  }
+
+  expected: Refusal? = if last < first {
+    :backward_run
+  } else if first < at <= last {
+    :place_inside_run
+  } else {
+    none
+  }
+
+  expect refusal == expected
+  if refusal is not none or at == first or at == last + 1 {
+    expect changes.is_empty()
+    return
+  }
+
+  run = @order[first..last + 1]
+  others = @order[..first] + @order[last + 1..]
+  new_at = if at < first { at } else { at - run.size }
+  before = @words(others)
+
+  @order = others[..new_at] + run + others[new_at..]
+  @apply(changes)
+  @expect_least_relabeling(before, new_at, @words(@order))
 }
 
 // Returns the place, and the number of items that are before it.

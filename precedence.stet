@@ -32,18 +32,21 @@ pub type Item { pub readonly slot: u32, generation: u32 }
 
 Item is Equal
 
-// Where to put an item.
+// Where to put an item or a run.
 pub type Place = first | last | before(Item) | after(Item)
 
 // The report that an item's label has changed.
 pub data Relabeling { item: Item, from: Label, to: Label }
 
-pub type Refusal = unknown_item | full
+// Why a call failed. A call that fails changes nothing and reports nothing.
+pub type Refusal = unknown_item | backward_run | place_inside_run | full
 
 Refusal is Shown {
   fn text(self) -> Text {
     match self {
       :unknown_item => "the item isn't in the list"
+      :backward_run => "the run's last item comes before its first"
+      :place_inside_run => "a run can't be moved to a place inside itself"
       :full => "the list has no slots left"
     }
   }
@@ -131,6 +134,37 @@ pub fn OrderedList.remove(edit self, item: Item) fails Refusal {
   generation = item.generation + 1
   @nodes[item.slot] = Node { next: @vacant, generation }
   if generation < last_generation { @vacant = item.slot }
+}
+
+// Moves the items from first to last, including both, and keeps them in their order. It calls
+// report once for each item whose label changes, whether or not that item moved. Moving a run to
+// where it already is changes nothing.
+pub fn OrderedList.move_run(
+  edit self,
+  first: Item,
+  last: Item,
+  place: Place,
+  report: fn(Relabeling),
+) fails Refusal {
+  (low, high) = (@node(first).label, @node(last).label)
+  neighbors = @neighbors_at(place)
+  if high < low { fail :backward_run }
+  if low <= @nodes[neighbors.previous].label < high { fail :place_inside_run }
+  if neighbors.next == first.slot or neighbors.previous == last.slot { return }
+
+  var count: Count = 1, slot = first.slot
+  while slot != last.slot {
+    slot = @nodes[slot].next
+    count += 1
+  }
+
+  @link(@nodes[first.slot].previous, @nodes[last.slot].next)
+  @put(Run { first: first.slot, last: last.slot, count }, neighbors, report)
+}
+
+// Moves one item, as move_run does.
+pub fn OrderedList.move(edit self, item: Item, place: Place, report: fn(Relabeling)) fails Refusal {
+  @move_run(item, item, place, report)
 }
 
 fn OrderedList.node(self, item: Item) -> read Node {

@@ -75,6 +75,50 @@ test "there's room before the lowest label and after the highest" {
   expect list.labels() == [2, 5, max_label - 5, max_label - 2]
 }
 
+test "a run that fits in the gap changes only its own labels" {
+  var list = list_with([10, 13, 20, 30, 40]), changes = List<Relabeling>()
+  [a, b, c, d, e] = list.items().list() else panic("there are five")
+  list.move_run(c, d, :after(a), change => changes.push(change))
+  expect list.items().list() == [a, c, d, b, e]
+  expect changes
+    == [Relabeling { item: c, from: 20, to: 11 }, Relabeling { item: d, from: 30, to: 12 }]
+}
+
+test "a run that's one label short of fitting is spread out with its new neighbors" {
+  var list = list_with([10, 12, 100, 200, 300]), changes = List<Relabeling>()
+  [a, b, c, d, e] = list.items().list() else panic("there are five")
+  list.move_run(c, d, :after(a), change => changes.push(change))
+  expect list.items().list() == [a, c, d, b, e] and list.labels() == [4, 11, 18, 25, 300]
+  expect changes.map(change => change.item) == [a, c, d, b]
+}
+
+test "one item can be moved to either end" {
+  var list = list_with([10, 20, 30])
+  [a, b, c] = list.items().list() else panic("there are three")
+  list.move(b, :first, _ => {})
+  list.move(a, :last, _ => {})
+  expect list.items().list() == [b, c, a]
+}
+
+test "moving a run to where it already is changes nothing" {
+  var list = list_with([10, 20, 30, 40])
+  [a, b, c, d] = list.items().list() else panic("there are four")
+  before = copy list
+  list.move_run(b, c, each(Place.after(a), :before(b), :after(c), :before(d)), no_report)
+  list.move_run(a, d, each(Place.first, :last), no_report)
+  expect list == before
+}
+
+test "a move that makes no sense is refused, and changes nothing" {
+  var list = list_with([10, 20, 30, 40])
+  [a, b, c, _] = list.items().list() else panic("there are four")
+  before = copy list
+  expect list.move_run(b, a, :last, no_report) fails :backward_run
+  inside = each(Place.after(a), :before(b), :after(b), :before(c))
+  expect list.move_run(a, c, inside, no_report) fails :place_inside_run
+  expect list == before
+}
+
 test "a removed item is refused, even after its slot has been used again" {
   var list = list_with([10, 20, 30])
   (kept, gone) = (list.at(0), list.at(1))
@@ -90,6 +134,9 @@ test "a removed item is refused, even after its slot has been used again" {
   expect list.next(gone) fails :unknown_item
   expect list.previous(gone) fails :unknown_item
   expect list.remove(gone) fails :unknown_item
+  expect list.move_run(gone, kept, :last, no_report) fails :unknown_item
+  expect list.move_run(kept, gone, :last, no_report) fails :unknown_item
+  expect list.move(kept, :after(gone), no_report) fails :unknown_item
   expect list.insert(each(Place.before(gone), Place.after(gone)), no_report) fails :unknown_item
   expect list == before
 }
@@ -165,6 +212,20 @@ test "a crowded list agrees with the plain version" (crowd: Crowd, holes: u16, s
   for step in steps { checked.take_step(step) }
 }
 
+test "every move in a small crowded list agrees with the plain version" {
+  list = crowded_list(each(Crowd.all), 0b1111_0000_1100)
+  for first in 0..6 {
+    for last in 0..6 {
+      for index in 0..6 {
+        for spot in [Spot.before(u16(index)), :after(u16(index))] {
+          var checked = Checked.new(list)
+          checked.take_step(:move_run(u16(first), u16(last), spot))
+        }
+      }
+    }
+  }
+}
+
 // Generated lists of steps are too short to crowd a range again after it has been spread.
 test "a long run of steps in one neighborhood agrees with the plain version" {
   crowd = each(Crowd.all)
@@ -179,6 +240,14 @@ test "a long run of steps in one neighborhood agrees with the plain version" {
 fn step_in(crowd: Crowd, size: Size, edit rng: random.Rng) -> Step {
   match rng.below(10) {
     0 => :remove(u16(rng.below(size)))
+    1 | 2 => {
+      first = rng.below(size)
+      :move_run(
+        u16(first),
+        u16(rng.between(first, min(first + 30, size - 1))),
+        spot_in(crowd, size, edit rng),
+      )
+    }
     else => :insert(spot_in(crowd, size, edit rng))
   }
 }
