@@ -1,0 +1,24 @@
+// Makes a million calls of each workload, and fails if a saved label is wrong or relabelings aren't
+// few.
+import ../bench/workloads { Caller, Workload }
+
+const calls = 1_000_000
+
+table relabelings_allowed_per_call(workload: Workload) -> Int {
+  :append or :prepend or :queue   => 0
+  :scattered or :move_scattered   => 1
+  :after_newest or :before_newest => 20
+  :eight_cursors                  => 20
+  :zigzag or :move_zigzag         => 20
+}
+
+fn main() {
+  for workload in Workload.all {
+    var caller = Caller.new(workload, calls)
+    caller.run(workload, calls)
+    if not caller.is_in_step() { panic("the saved labels are wrong after {workload}") }
+    if caller.relabelings > calls * relabelings_allowed_per_call(workload) {
+      panic("{workload} caused {caller.relabelings} relabelings")
+    }
+  }
+}
