@@ -5,7 +5,7 @@
 
 pub module
 
-import ./spacing { Count, Gap, Spacing, max_label, position_bits, sparse_range }
+import ./spacing { Count, Gap, Heading, Spacing, Streak, max_label, position_bits, sparse_range }
 
 // Of two items in one list, the one with the lower current label comes first. u64(label) is the
 // word itself, which sorts the same way.
@@ -75,6 +75,10 @@ pub type OrderedList {
   nodes: List<Node>,
   vacant: u32 = ends,  // The first slot to use again. Each one's `next` leads to another.
   pub readonly size: Size = 0,
+
+  // These only steer the choice among free labels, so it's harmless if they're out of date.
+  latest: Run? = none,
+  streak: Streak = Streak {},
 }
 
 pub fn OrderedList.new() -> OrderedList { OrderedList { nodes: [Node {}] } }
@@ -205,11 +209,20 @@ fn OrderedList.put(edit self, run: Run, neighbors: Neighbors, report: fn(Relabel
   @link(previous, run.first)
   @link(run.last, next)
 
-  if gap.fit(run.count) is some(spacing) {
+  @streak = @streak.followed_by(@heading_to(neighbors))
+  @latest = run
+
+  if gap.fit(run.count, @streak) is some(spacing) {
     @assign(run.first, run.count, spacing, report)
   } else {
     @spread_around(neighbors, run.count, report)
   }
+}
+
+fn OrderedList.heading_to(self, neighbors: Neighbors) -> Heading {
+  latest = @latest else return :elsewhere
+  if neighbors.previous == latest.last { return :forward }
+  if neighbors.next == latest.first { :backward } else { :elsewhere }
 }
 
 // Finds the smallest aligned range that holds the previous neighbor's label, and is sparse enough

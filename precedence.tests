@@ -75,6 +75,14 @@ test "there's room before the lowest label and after the highest" {
   expect list.labels() == [2, 5, max_label - 5, max_label - 2]
 }
 
+test "typing between two items relabels nothing, in either direction" {
+  var list = list_with([1 << 32, 2 << 32])
+  is_forward = each(true, false)
+  place: Place = if is_forward { :before(list.at(1)) } else { :after(list.at(0)) }
+  for _ in 0..80_000 { _ = list.insert(place, no_report) }
+  expect list.size == 80_002 and list.labels().is_sorted()
+}
+
 test "a run that fits in the gap changes only its own labels" {
   var list = list_with([10, 13, 20, 30, 40]), changes = List<Relabeling>()
   [a, b, c, d, e] = list.items().list() else panic("there are five")

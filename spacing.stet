@@ -23,22 +23,40 @@ pub spec fn Spacing.lies_within(self, count: Int, below: Int, top: Int) -> Bool 
 // At the front of the list `below` is 0, and at the back `top` is the highest label.
 pub data Gap { below: u64, top: u64 } where below <= top
 
+// Where a placement was, beside the one that was made just before it.
+pub type Heading = elsewhere | forward | backward
+
+// The latest placement's heading, and how many placements in a row have repeated it.
+pub data Streak { heading: Heading = :elsewhere, repeats: u32 = 0 }
+
+pub fn Streak.followed_by(self, heading: Heading) -> Streak {
+  // The count only steers the choice among free labels, so it can stop at its limit.
+  is_repeat = heading == @heading and heading != :elsewhere
+  Streak { heading, repeats: if is_repeat { @repeats.saturating_add(1) } else { 0 } }
+}
+
 // Chooses labels for count items in the gap, or returns none if it has too few.
-pub fn Gap.fit(self, count: Count) -> Spacing? {
+//
+// The items share the gap evenly. But a streak, such as typing, is expected to last as long again,
+// so it keeps a share for each repeat. Halving would use up a group in 32 insertions, where this
+// takes about 80,000.
+pub fn Gap.fit(self, count: Count, streak: Streak = Streak {}) -> Spacing? {
   claim (result is not none) == (@top - @below >= count)
   claim if result is some(spacing) { spacing.lies_within(count, @below, @top) }
 
   free = @top - @below
   if free < count { return none }
-  var step = (free - count) / (count + 1) + 1
+  var step = (free - count) / (count + 1 + streak.repeats) + 1
 
   // Lists mostly grow at their ends, where taking half of what's left would last only 63 times. So
   // an item there goes just one group past its neighbor.
   is_front = @below == 0
   is_back = @top == max_label
-  if is_front != is_back { step = min(step, group_size) }
+  is_one_end = is_front != is_back
+  if is_one_end { step = min(step, group_size) }
 
-  first = if is_front and not is_back { @top - (count * step - 1) } else { @below + step }
+  leaves_room_below = if is_one_end { is_front } else { streak.heading == :backward }
+  first = if leaves_room_below { @top - (count * step - 1) } else { @below + step }
   Spacing { first, step }
 }
 

@@ -25,6 +25,19 @@ test "items at an end of the list go one group apart" {
     == Spacing { first: middle - 2 * group_size, step: group_size }
 }
 
+test "a streak leaves most of the gap on the side that it's heading for" {
+  gap = Gap { below: 100, top: 199 }
+  expect gap.fit(1, Streak { heading: :forward, repeats: 8 })?.first == 110
+  expect gap.fit(1, Streak { heading: :backward, repeats: 8 })?.first == 190
+}
+
+test "a streak ends when its heading changes" {
+  streak = Streak {}.followed_by(:forward).followed_by(:forward).followed_by(:forward)
+  expect streak.repeats == 2
+  expect streak.followed_by(:backward).repeats == 0
+  expect streak.followed_by(:elsewhere).followed_by(:elsewhere).repeats == 0
+}
+
 test sparse_range {
   0x1234, 1             => Range { low: 0x1234, mask: 1 }
   0x1234, 3             => Range { low: 0x1230, mask: 0xf }

@@ -7,7 +7,7 @@ const calls = 1_000_000
 table relabelings_allowed_per_call(workload: Workload) -> Int {
   :append or :prepend or :queue   => 0
   :scattered or :move_scattered   => 1
-  :after_newest or :before_newest => 20
+  :after_newest or :before_newest => 2
   :eight_cursors                  => 20
   :zigzag or :move_zigzag         => 20
 }
