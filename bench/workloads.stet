@@ -55,6 +55,12 @@ pub fn Caller.run(edit self, workload: Workload, calls: Size) {
   }
 }
 
+// Moves the first count items that were inserted to just after the newest. They must still be in a
+// row.
+pub fn Caller.move_oldest(edit self, count: Size) {
+  @move_run(@items[0], @items[count - 1], count, :after(@items[@items.size - 1]))
+}
+
 // Whether every saved label is current, and they rise from the first item to the last.
 pub fn Caller.is_in_step(self) -> Bool {
   var previous = Label(0), count = 0

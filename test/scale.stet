@@ -13,6 +13,11 @@ table relabelings_allowed_per_call(workload: Workload) -> Int {
 }
 
 fn main() {
+  check_workloads()
+  check_long_move()
+}
+
+fn check_workloads() {
   for workload in Workload.all {
     var caller = Caller.new(workload, calls)
     caller.run(workload, calls)
@@ -20,5 +25,16 @@ fn main() {
     if caller.relabelings > calls * relabelings_allowed_per_call(workload) {
       panic("{workload} caused {caller.relabelings} relabelings")
     }
+  }
+}
+
+// Moves half a million items in one call, into a gap that has no room for them.
+fn check_long_move() {
+  var caller = Caller.new(:move_zigzag, calls)
+  caller.run(:zigzag, 30)
+  caller.move_oldest(calls / 2)
+  if not caller.is_in_step() { panic("the saved labels are wrong after a long move") }
+  if not 1 <= caller.relabelings <= 1000 {
+    panic("a long move relabeled {caller.relabelings} items that stayed where they were")
   }
 }
