@@ -1,5 +1,6 @@
 // Makes a million calls of each workload, and fails if a saved label is wrong or relabelings aren't
 // few.
+import ../bench/outline { Editor }
 import ../bench/workloads { Caller, Workload }
 
 const calls = 1_000_000
@@ -15,6 +16,7 @@ table relabelings_allowed_per_call(workload: Workload) -> Int {
 fn main() {
   check_workloads()
   check_long_move()
+  check_outline()
 }
 
 fn check_workloads() {
@@ -36,5 +38,21 @@ fn check_long_move() {
   if not caller.is_in_step() { panic("the saved labels are wrong after a long move") }
   if not 1 <= caller.relabelings <= 1000 {
     panic("a long move relabeled {caller.relabelings} items that stayed where they were")
+  }
+}
+
+// Edits an outline with every kind of call. The numbers are those that the first version of the
+// list gave, so they change if any label does.
+fn check_outline() {
+  var editor = Editor.new(calls / 10)
+  for _ in 0..20 {
+    editor.make_calls(calls / 10)
+    editor.walk()
+  }
+
+  if not editor.is_in_step() { panic("the saved labels are wrong after editing an outline") }
+  if (editor.earlier, editor.reports, editor.digest)
+      != (598_612, 2_479_863, 0xaae3_29e5_4872_0490) {
+    panic("editing an outline gave different answers")
   }
 }
