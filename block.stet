@@ -1,0 +1,60 @@
+// A few slot numbers in order, in a record that fills two cache lines.
+//
+// The loops for one slot cover the whole block, whatever it holds, so that they become a few vector
+// instructions with no branch. A branch on what's in a block would often be mispredicted, and that
+// would only be found once the block had arrived from memory.
+
+import masks
+
+pub const capacity = 29
+
+// A number of slots in a block, or a position among them.
+pub type Fill = Int where 0 <= it <= capacity
+
+// The slots from `size` on are left over, and mean nothing.
+pub data Block {
+  slots: [u32; capacity] = [0; capacity],
+  size: u32 = 0,
+  previous: u32 = 0,
+  next: u32 = 0,
+} where size <= capacity
+
+pub fn Block.has_room_for(self, count: Fill) -> Bool { @size + count <= capacity }
+
+// Returns the index of a slot, which must be in the block. It takes the first match, since a
+// leftover may be the same.
+pub inline fn Block.index_of(self, slot: u32) -> Fill {
+  masks.first_set_bit(masks.bitmask_x32(k => @slots[min(k, capacity - 1)] == slot))
+}
+
+pub inline fn Block.insert(edit self, index: Fill, slot: u32) {
+  if index < @size { @shift(index, k => max(k - 1, 0)) }
+  @slots[index] = slot
+  @size += 1
+}
+
+pub inline fn Block.remove(edit self, index: Fill) {
+  @shift(index, k => min(k + 1, capacity - 1))
+  @size -= 1
+}
+
+pub inline fn Block.insert_all(edit self, index: Fill, slots: [u32]) {
+  @slots.copy_items(index, index + slots.size, @size - index)
+  @slots[index..index + slots.size].copy_from(slots)
+  @size += u32(slots.size)
+}
+
+pub inline fn Block.remove_range(edit self, start: Fill, end: Fill) {
+  @slots.copy_items(end, start, @size - end)
+  @size -= u32(end - start)
+}
+
+// Replaces each slot from `start` on with the one at the index that `source` gives for it.
+inline fn Block.shift(edit self, start: Fill, source: fn(Int) -> Int) {
+  var row = [u32(0); capacity]
+  for k in 0..capacity {
+    row[k] = if i32(k) < i32(start) { @slots[k] } else { @slots[source(k)] }
+  }
+
+  for k in 0..capacity { @slots[k] = row[k] }
+}
