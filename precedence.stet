@@ -5,6 +5,9 @@
 
 pub module
 
+part ring
+
+import ./block { Block, Fill, capacity }
 import ./spacing { Count, Gap, Heading, Spacing, Streak, max_label, position_bits, sparse_range }
 
 // Of two items in one list, the one with the lower current label comes first. u64(label) is the
@@ -52,7 +55,7 @@ Refusal is Shown {
   }
 }
 
-// The nodes form a ring. The one in this slot is no item, and stands for both ends of the list.
+// The node in this slot is no item, and stands for both ends of the list.
 const ends: u32 = 0
 
 // The label of a node that isn't in the order. It's below every item's.
@@ -62,18 +65,22 @@ const no_label: u64 = 0
 // items.
 const last_generation = u32.max_value()
 
-// The generation counts the items that have been removed from this slot.
-type Node { label: u64 = no_label, previous: u32 = ends, next: u32 = ends, generation: u32 = 0 }
+// The generation counts the items that have been removed from this slot. A vacant slot is in no
+// block, and its `block` is the next vacant slot instead. That keeps a node to 16 bytes, so that it
+// never spans two cache lines.
+type Node { label: u64 = no_label, generation: u32 = 0, block: u32 = rim }
 
-// Two neighboring nodes, which items are about to go between.
+// Two neighboring slots, which items are about to go between.
 data Neighbors { previous: u32, next: u32 }
 
-// Nodes that are linked to each other, from first to last.
-data Run { first: u32, last: u32, count: Count }
+// The slots at the ends of a row of items.
+data Run { first: u32, last: u32 }
 
 pub type OrderedList {
   nodes: List<Node>,
-  vacant: u32 = ends,  // The first slot to use again. Each one's `next` leads to another.
+  vacant: u32 = ends,  // The first slot to use again.
+  blocks: List<Block>,
+  vacant_block: u32 = rim,  // The first block to use again. Each one's `next` leads to another.
   pub readonly size: Size = 0,
 
   // These only steer the choice among free labels, so it's harmless if they're out of date.
@@ -81,7 +88,7 @@ pub type OrderedList {
   streak: Streak = Streak {},
 }
 
-pub fn OrderedList.new() -> OrderedList { OrderedList { nodes: [Node {}] } }
+pub fn OrderedList.new() -> OrderedList { OrderedList { nodes: [Node {}], blocks: [Block {}] } }
 
 pub fn OrderedList.has(self, item: Item) -> Bool {
   @nodes.get(item.slot) is some(node)
@@ -95,55 +102,75 @@ pub fn OrderedList.label(self, item: Item) -> Label fails Refusal { Label(@node(
 // Whether a comes earlier in the list than b. An item doesn't precede itself.
 pub fn OrderedList.precedes(self, a: Item, b: Item) -> Bool fails Refusal { @label(a) < @label(b) }
 
-pub fn OrderedList.first(self) -> Item? { @item_in(@nodes[ends].next) }
-pub fn OrderedList.last(self) -> Item? { @item_in(@nodes[ends].previous) }
+pub fn OrderedList.first(self) -> Item? { @item_ahead(@front()) }
+pub fn OrderedList.last(self) -> Item? { @item_behind(@back()) }
 
 // Returns the item that follows this one, or none if this is the last.
-pub fn OrderedList.next(self, item: Item) -> Item? fails Refusal { @item_in(@node(item).next) }
+pub inline fn OrderedList.next(self, item: Item) -> Item? fails Refusal {
+  @item_ahead(@locate(item).plus(1))
+}
 
 // Returns the item that's just before this one, or none if this is the first.
-pub fn OrderedList.previous(self, item: Item) -> Item? fails Refusal {
-  @item_in(@node(item).previous)
+pub inline fn OrderedList.previous(self, item: Item) -> Item? fails Refusal {
+  @item_behind(@locate(item))
 }
 
 // Goes through the items in order, as in "for item in list.items()".
-pub fn OrderedList.items(self) -> Items { Items { list: self, slot: @nodes[ends].next } }
+pub fn OrderedList.items(self) -> Items { Items { list: self, slots: [], at: 0, rest: @front() } }
 
-pub type Items { list: read OrderedList, slot: u32 }
+// The items that are left are those in `slots` from `at` on, and then those past `rest`.
+pub type Items { list: read OrderedList, slots: [u32], at: Size, rest: Position }
 
 pub Items is Iterator {
   fn next(edit self) -> Item? {
-    item = try @list.item_in(@slot)
-    @slot = @list.nodes[@slot].next
-    item
+    while @at >= @slots.size {
+      if @rest.block == rim { return none }
+      block = @list.blocks[@rest.block]
+      @list.blocks.prefetch(block.next)
+      (@slots, @at) = (block.slots[..block.size], @rest.index)
+      @rest = Position { block: block.next, index: 0 }
+    }
+
+    slot = @slots[@at]
+    @at += 1
+    @list.item_in(slot)
   }
 }
 
 // Adds an item, and calls report once for each other item whose label changes. The new item had no
 // label to change, so it isn't reported.
-pub fn OrderedList.insert(edit self, place: Place, report: fn(Relabeling)) -> Item fails Refusal {
-  neighbors = @neighbors_at(place)
+pub simd fn OrderedList.insert(edit self, place: Place, report: fn(Relabeling)) -> Item
+    fails Refusal {
+  at = @position_at(place)
+  neighbors = @neighbors_at(at)
   slot = @new_slot()
   @size += 1
-  @put(Run { first: slot, last: slot, count: 1 }, neighbors, report)
-  Item { slot, generation: @nodes[slot].generation }
+  @add_slot(at, slot)
+
+  run = Run { first: slot, last: slot }
+  if @choose_labels(run, 1, neighbors) is some(spacing) {
+    @nodes[slot].label = spacing.first
+  } else {
+    @spread_around(run, 1, @nodes[neighbors.previous].label, report)
+  }
+
+  @item_in(slot)
 }
 
 // Removes an item. No other item's label changes.
 pub fn OrderedList.remove(edit self, item: Item) fails Refusal {
-  Node { previous, next, .. } = @node(item)
-  @link(previous, next)
+  @remove_slot(@locate(item))
   @size -= 1
 
   generation = item.generation + 1
-  @nodes[item.slot] = Node { next: @vacant, generation }
+  @nodes[item.slot] = Node { block: @vacant, generation }
   if generation < last_generation { @vacant = item.slot }
 }
 
 // Moves the items from first to last, including both, and keeps them in their order. It calls
 // report once for each item whose label changes, whether or not that item moved. Moving a run to
 // where it already is changes nothing.
-pub fn OrderedList.move_run(
+pub simd fn OrderedList.move_run(
   edit self,
   first: Item,
   last: Item,
@@ -151,19 +178,18 @@ pub fn OrderedList.move_run(
   report: fn(Relabeling),
 ) fails Refusal {
   (low, high) = (@node(first).label, @node(last).label)
-  neighbors = @neighbors_at(place)
+  neighbors = @neighbors_at(@position_at(place))
   if high < low { fail :backward_run }
   if low <= @nodes[neighbors.previous].label < high { fail :place_inside_run }
   if neighbors.next == first.slot or neighbors.previous == last.slot { return }
 
-  var count: Count = 1, slot = first.slot
-  while slot != last.slot {
-    slot = @nodes[slot].next
-    count += 1
+  run = Run { first: first.slot, last: last.slot }
+  count = @move_slots(run, neighbors.previous)
+  if @choose_labels(run, count, neighbors) is some(spacing) {
+    @assign(@position_of(run.first), count, spacing, report)
+  } else {
+    @spread_around(run, count, @nodes[neighbors.previous].label, report)
   }
-
-  @link(@nodes[first.slot].previous, @nodes[last.slot].next)
-  @put(Run { first: first.slot, last: last.slot, count }, neighbors, report)
 }
 
 // Moves one item, as move_run does.
@@ -176,47 +202,54 @@ fn OrderedList.node(self, item: Item) -> read Node {
   @nodes[item.slot]
 }
 
-fn OrderedList.item_in(self, slot: u32) -> Item? {
-  if slot == ends { none } else { Item { slot, generation: @nodes[slot].generation } }
+inline fn OrderedList.locate(self, item: Item) -> Position {
+  if not @has(item) { fail Refusal.unknown_item }
+  @position_of(item.slot)
 }
 
-fn OrderedList.neighbors_at(self, place: Place) -> Neighbors {
+fn OrderedList.item_in(self, slot: u32) -> Item {
+  Item { slot, generation: @nodes[slot].generation }
+}
+
+inline fn OrderedList.item_ahead(self, place: Position) -> Item? { @item_at(@ahead(place)) }
+inline fn OrderedList.item_behind(self, place: Position) -> Item? { @item_at(@behind(place)) }
+
+inline fn OrderedList.item_at(self, at: Position) -> Item? {
+  if at.block == rim { none } else { @item_in(@slot_at(at)) }
+}
+
+inline fn OrderedList.position_at(self, place: Place) -> Position {
   match place {
-    :first => Neighbors { previous: ends, next: @nodes[ends].next }
-    :last => Neighbors { previous: @nodes[ends].previous, next: ends }
-    :before(item) => Neighbors { previous: @node(item).previous, next: item.slot }
-    :after(item) => Neighbors { previous: item.slot, next: @node(item).next }
+    :first => @front()
+    :last => @back()
+    :before(item) => @locate(item)
+    :after(item) => @locate(item).plus(1)
   }
 }
 
-fn OrderedList.new_slot(edit self) -> u32 {
-  if @vacant != ends { return replace(edit @vacant, @nodes[@vacant].next) }
+inline fn OrderedList.neighbors_at(self, at: Position) -> Neighbors {
+  Neighbors { previous: @slot_at(@behind(at)), next: @slot_at(@ahead(at)) }
+}
+
+inline fn OrderedList.new_slot(edit self) -> u32 {
+  if @vacant != ends { return replace(edit @vacant, @nodes[@vacant].block) }
   slot = u32.of(@nodes.size) else fail Refusal.full
   @nodes.push(Node {})
   slot
 }
 
-fn OrderedList.link(edit self, previous: u32, next: u32) {
-  @nodes[previous].next = next
-  @nodes[next].previous = previous
-}
-
-// Links in a run that's outside the ring, and labels it.
-fn OrderedList.put(edit self, run: Run, neighbors: Neighbors, report: fn(Relabeling)) {
-  Neighbors { previous, next } = neighbors
-  top = if next == ends { max_label } else { @nodes[next].label - 1 }
-  gap = Gap { below: @nodes[previous].label, top }
-  @link(previous, run.first)
-  @link(run.last, next)
-
+// Notes that a run has been put between the neighbors, and returns labels for it if they have room.
+inline fn OrderedList.choose_labels(
+  edit self,
+  run: Run,
+  count: Count,
+  neighbors: Neighbors,
+) -> Spacing? {
   @streak = @streak.followed_by(@heading_to(neighbors))
   @latest = run
 
-  if gap.fit(run.count, @streak) is some(spacing) {
-    @assign(run.first, run.count, spacing, report)
-  } else {
-    @spread_around(neighbors, run.count, report)
-  }
+  top = if neighbors.next == ends { max_label } else { @nodes[neighbors.next].label - 1 }
+  Gap { below: @nodes[neighbors.previous].label, top }.fit(count, @streak)
 }
 
 fn OrderedList.heading_to(self, neighbors: Neighbors) -> Heading {
@@ -225,57 +258,85 @@ fn OrderedList.heading_to(self, neighbors: Neighbors) -> Heading {
   if neighbors.next == latest.first { :backward } else { :elsewhere }
 }
 
-// Finds the smallest aligned range that holds the previous neighbor's label, and is sparse enough
-// for its own items and the arrivals between the neighbors. Then it spreads them all over it.
-fn OrderedList.spread_around(
+// Finds the smallest aligned range that holds the label just before the run, and is sparse enough
+// for its own items and the run's. Then it spreads them all over it.
+simd fn OrderedList.spread_around(
   edit self,
-  neighbors: Neighbors,
+  run: Run,
   arrivals: Count,
+  label: u64,
   report: fn(Relabeling),
 ) {
-  label = @nodes[neighbors.previous].label
-
   // The items between left and right have been counted.
-  var left = neighbors.previous, right = neighbors.next, count = arrivals
+  var left = @position_of(run.first), right = @position_of(run.last).plus(1), count = arrivals
   loop {
     // Widening a range never lowers its count, so any that's too small for the count so far can be
     // skipped.
     range = sparse_range(label, count)
-    while left != ends and @nodes[left].label >= range.low {
-      left = @nodes[left].previous
-      count += 1
-    }
-
-    while right != ends and @nodes[right].label <= range.high() {
-      right = @nodes[right].next
-      count += 1
-    }
-
+    count += @pass_back(edit left, range.low)
+    count += @pass_forward(edit right, range.high())
     if range.is_sparse_for(count) {
-      @assign(@nodes[left].next, count, range.spread(count), report)
+      @assign(left, count, range.spread(count), report)
       return
     }
   }
 }
 
-// Labels count nodes in a row. An item's label is only changed here, so no change goes unreported.
-fn OrderedList.assign(
+// Moves the position back past the items whose labels are at least `low`, and counts them.
+inline fn OrderedList.pass_back(self, edit at: Position, low: u64) -> u64 {
+  var count: u64 = 0
+  loop {
+    block = @blocks[at.block]
+    while at.index > 0 and @nodes[block.slots[at.index - 1]].label >= low {
+      at.index -= 1
+      count += 1
+    }
+
+    if at.index > 0 or block.previous == rim { return count }
+    at = @end_of(block.previous)
+  }
+}
+
+// Moves the position forward past the items whose labels are at most `high`, and counts them.
+inline fn OrderedList.pass_forward(self, edit at: Position, high: u64) -> u64 {
+  var count: u64 = 0
+  loop {
+    block = @blocks[at.block]
+    while at.index < block.size and @nodes[block.slots[at.index]].label <= high {
+      at.index += 1
+      count += 1
+    }
+
+    if at.index < block.size or block.next == rim { return count }
+    at = Position { block: block.next, index: 0 }
+  }
+}
+
+// Labels count items in a row. Once an item has a label, it's only changed here, so no change goes
+// unreported.
+inline fn OrderedList.assign(
   edit self,
-  first: u32,
+  start: Position,
   count: Count,
   spacing: Spacing,
   report: fn(Relabeling),
 ) {
-  var slot = first
-  for index in 0..count {
-    edit node = @nodes[slot]
-    to = spacing.first + index * spacing.step
-    from = replace(edit node.label, to)
-    if from != to and from != no_label {
-      item = Item { slot, generation: node.generation }
-      report(Relabeling { item, from: Label(from), to: Label(to) })
+  var at = start, done: u64 = 0
+  while done < count {
+    block = @blocks[at.block]
+    end = min(Int(block.size), at.index + Int(count - done))
+    for slot in block.slots[at.index..end] {
+      edit node = @nodes[slot]
+      to = spacing.first + done * spacing.step
+      from = replace(edit node.label, to)
+      if from != to and from != no_label {
+        item = Item { slot, generation: node.generation }
+        report(Relabeling { item, from: Label(from), to: Label(to) })
+      }
+
+      done += 1
     }
 
-    slot = node.next
+    at = Position { block: block.next, index: 0 }
   }
 }

@@ -164,7 +164,7 @@ test "a steady turnover of items needs no more memory" {
     for _ in 0..3 { _ = list.insert(:last, no_report) }
   }
 
-  expect list.nodes.size == 4
+  expect list.nodes.size == 4 and list.blocks.size == 2
 }
 
 // No generated test would get this far, so it starts just short of the limit.
@@ -326,7 +326,32 @@ fn plain(change: Relabeling) -> Change {
   Change { slot: change.item.slot, from: u64(change.from), to: u64(change.to) }
 }
 
+// Checks the rules at the top of ring.stet, and that no block has been lost.
+fn OrderedList.expect_sound_ring(self) {
+  expect @blocks[rim].size == 0 and @blocks[rim].slots.all(slot => slot == ends)
+  var previous = rim, count = 1
+  while @blocks[previous].next != rim {
+    number = @blocks[previous].next
+    block = @blocks[number]
+    expect block.previous == previous and block.size > 0
+    expect previous == rim or max(block.size, @blocks[previous].size) >= small_size
+    for slot in block.slots[..block.size] { expect @nodes[slot].block == number }
+    previous = number
+    count += 1
+  }
+
+  expect @blocks[rim].previous == previous
+  var vacant = @vacant_block
+  while vacant != rim {
+    vacant = @blocks[vacant].next
+    count += 1
+  }
+
+  expect count == @blocks.size
+}
+
 fn Twins.expect_alike(self) {
+  @list.expect_sound_ring()
   expect @list.items().list() == @order and @list.size == @order.size
   expect @list.first() == @order.first() and @list.last() == @order.last()
   for at, item in @order {
@@ -369,4 +394,33 @@ test "the list gives the linked version's answers" (seed: u32, size: u8, is_crow
 test "the list still gives the linked version's answers after many edits" {
   var twins = Twins.new(each(0, 150), 3), rng = random.new(each(1, 2))
   for _ in 0..60 { twins.edit_somewhere(edit rng) }
+}
+
+fn OrderedList.block_sizes(self) -> List<u32> {
+  var sizes = List<u32>(), block = @blocks[rim].next
+  while block != rim {
+    sizes.push(@blocks[block].size)
+    block = @blocks[block].next
+  }
+
+  sizes
+}
+
+test "adding at either end fills each block" {
+  var list = OrderedList.new()
+  place = each(Place.first, :last)
+  for _ in 0..3 * capacity { _ = list.insert(place, no_report) }
+  expect list.block_sizes() == [capacity, capacity, capacity]
+}
+
+test "moving away a block that's between two small ones joins them" {
+  var twins = Twins.new(5 * capacity, 1 << 40)
+  for _ in 1..capacity { twins.remove(3 * capacity) }
+  for _ in 1..capacity { twins.remove(capacity) }
+  expect twins.list.block_sizes() == [capacity, 1, capacity, 1, capacity]
+
+  for _ in half..capacity { twins.remove(capacity + 1) }
+  twins.move_run(capacity + 1, capacity + 1 + half, 0, true)
+  twins.expect_alike()
+  expect twins.list.block_sizes() == [half, capacity, 2, capacity]
 }

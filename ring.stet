@@ -1,0 +1,160 @@
+// Keeps the items' slot numbers in order, in a ring of blocks. It knows nothing of labels.
+//
+// With a link from each item to the next, a walk would wait for memory at every step. Here it waits
+// once for each block, and the reads of the block's items overlap.
+//
+// No block but the rim is empty, no two small blocks are neighbors, and each item's node names the
+// block that it's in.
+
+part of precedence
+
+// This block stands for both ends of the ring. Its size is 0, and every slot in it reads as `ends`.
+const rim: u32 = 0
+
+// A block with fewer slots than this is small, and joins a neighbor that has room for them.
+const small_size = capacity / 4
+
+// The most slots that are put in a block at once. One split always makes room for this many.
+const half = capacity / 2
+
+// The place just before the slot at this index, or the end of the block if the index is its size.
+data Position { block: u32, index: Fill }
+
+fn Position.plus(self, steps: Int) -> Position { Position { block: @block, index: @index + steps } }
+
+fn OrderedList.front(self) -> Position { Position { block: @blocks[rim].next, index: 0 } }
+fn OrderedList.back(self) -> Position { @end_of(@blocks[rim].previous) }
+
+fn OrderedList.end_of(self, block: u32) -> Position {
+  Position { block, index: @blocks[block].size }
+}
+
+inline fn OrderedList.position_of(self, slot: u32) -> Position {
+  block = @nodes[slot].block
+  Position { block, index: @blocks[block].index_of(slot) }
+}
+
+inline fn OrderedList.slot_at(self, at: Position) -> u32 { @blocks[at.block].slots[at.index] }
+
+// Returns the position of the first slot past this place, which is in the rim if there's none.
+inline fn OrderedList.ahead(self, at: Position) -> Position {
+  block = @blocks[at.block]
+  if at.index < block.size { at } else { Position { block: block.next, index: 0 } }
+}
+
+// Returns the position of the last slot before this place, which is in the rim if there's none.
+inline fn OrderedList.behind(self, at: Position) -> Position {
+  if at.index > 0 { return at.plus(-1) }
+  block = @blocks[at.block].previous
+  if block == rim { Position { block, index: 0 } } else { @end_of(block).plus(-1) }
+}
+
+inline fn OrderedList.add_slot(edit self, place: Position, slot: u32) {
+  at = @make_room(place, 1)
+  @blocks[at.block].insert(at.index, slot)
+  @nodes[slot].block = at.block
+}
+
+inline fn OrderedList.remove_slot(edit self, at: Position) {
+  @blocks[at.block].remove(at.index)
+  @merge_if_small(at.block)
+}
+
+// Moves a run to just after the slot `previous`, a piece at a time, and returns its length.
+inline fn OrderedList.move_slots(edit self, run: Run, previous: u32) -> Count {
+  var first = run.first, placed = previous, count = 0
+  while placed != run.last {
+    from = @position_of(first)
+    source = @blocks[from.block]
+    has_last = @nodes[run.last].block == from.block
+    run_end: Int = if has_last { source.index_of(run.last) + 1 } else { source.size }
+    size = min(run_end - from.index, half)
+    piece = source.slots[from.index..from.index + size]
+    first = @slot_at(@ahead(from.plus(size)))
+
+    @blocks[from.block].remove_range(from.index, from.index + size)
+    @merge_if_small(from.block)
+    to = if placed == ends { @front() } else { @position_of(placed).plus(1) }
+    @add_slots(@make_room(to, size), piece)
+    placed = piece[size - 1]
+    count += size
+  }
+
+  Count(count)
+}
+
+// The block must have room for them.
+inline fn OrderedList.add_slots(edit self, at: Position, slots: [u32]) {
+  @blocks[at.block].insert_all(at.index, slots)
+  for slot in slots {
+    @nodes.prefetch(slot)  // Stores that miss the cache overlap less well than prefetches.
+    @nodes[slot].block = at.block
+  }
+}
+
+// Returns a position for the same place in the order, in a block that has room for count slots.
+inline fn OrderedList.make_room(edit self, at: Position, count: Fill) -> Position {
+  if at.block != rim and @blocks[at.block].has_room_for(count) { at } else { @split(at, count) }
+}
+
+// Passes the block's last slots on to the next block, or to a new one. The block keeps every slot
+// that's before the place, so that typing and appending leave full blocks behind them.
+fn OrderedList.split(edit self, at: Position, count: Fill) -> Position {
+  Block { slots, size, previous, next } = @blocks[at.block]
+  if at.index == 0 and previous == rim { return Position { block: @add_block(rim), index: 0 } }
+
+  kept = min(max(at.index, half), Int(size))
+  fits_here = kept + count <= capacity
+  passed = size - kept + if fits_here { 0 } else { count }
+  fits_next = next != rim and @blocks[next].has_room_for(passed)
+  to = Position { block: if fits_next { next } else { @add_block(at.block) }, index: 0 }
+  @blocks[at.block].remove_range(kept, size)
+  @add_slots(to, slots[kept..size])
+  if fits_here { at } else { to }
+}
+
+inline fn OrderedList.merge_if_small(edit self, block: u32) {
+  if @blocks[block].size < small_size { @merge(block) }
+}
+
+fn OrderedList.merge(edit self, block: u32) {
+  Block { slots, size, previous, next } = @blocks[block]
+  if previous != rim and @blocks[previous].has_room_for(size) {
+    @add_slots(@end_of(previous), slots[..size])
+    @remove_block(block)
+
+    // That may have made neighbors of two small blocks.
+    if next != rim and @blocks[previous].size < small_size { @merge(previous) }
+  } else if next != rim and @blocks[next].has_room_for(size) {
+    @add_slots(Position { block: next, index: 0 }, slots[..size])
+    @remove_block(block)
+  } else if size == 0 {
+    @remove_block(block)
+  }
+}
+
+// Adds an empty block after this one.
+fn OrderedList.add_block(edit self, previous: u32) -> u32 {
+  var block = @vacant_block
+  if block == rim {
+    block = u32(@blocks.size)
+    @blocks.push(Block {})
+  } else {
+    @vacant_block = @blocks[block].next
+  }
+
+  @link(block, @blocks[previous].next)
+  @link(previous, block)
+  block
+}
+
+fn OrderedList.remove_block(edit self, block: u32) {
+  @link(@blocks[block].previous, @blocks[block].next)
+  @blocks[block].size = 0
+  @blocks[block].next = replace(edit @vacant_block, block)
+}
+
+fn OrderedList.link(edit self, previous: u32, next: u32) {
+  @blocks[previous].next = next
+  @blocks[next].previous = previous
+}
