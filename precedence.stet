@@ -7,6 +7,7 @@ pub module
 
 part ring
 
+import hint
 import ./block { Block, Fill, capacity }
 import ./spacing { Count, Gap, Heading, Spacing, Streak, max_label, position_bits, sparse_range }
 
@@ -81,6 +82,7 @@ pub type OrderedList {
   vacant: u32 = ends,  // The first slot to use again.
   blocks: List<Block>,
   vacant_block: u32 = rim,  // The first block to use again. Each one's `next` leads to another.
+  leaving: Leaving = Leaving {},
   pub readonly size: Size = 0,
 
   // These only steer the choice among free labels, so it's harmless if they're out of date.
@@ -127,8 +129,15 @@ pub Items is Iterator {
       if @rest.block == rim { return none }
       block = @list.blocks[@rest.block]
       @list.blocks.prefetch(block.next)
-      (@slots, @at) = (block.slots[..block.size], @rest.index)
-      @rest = Position { block: block.next, index: 0 }
+      @at = @rest.index
+      if @rest.block == @list.leaving.block and @at == 0 {
+        hint.cold_path()
+        @slots = block.slots[..block.index_of(@list.leaving.slot)]
+        @rest.index = @slots.size + 1
+      } else {
+        @slots = block.slots[..block.size]
+        @rest = Position { block: block.next, index: 0 }
+      }
     }
 
     slot = @slots[@at]
@@ -141,7 +150,12 @@ pub Items is Iterator {
 // label to change, so it isn't reported.
 pub simd fn OrderedList.insert(edit self, place: Place, report: fn(Relabeling)) -> Item
     fails Refusal {
-  at = @position_at(place)
+  var at = @position_at(place)
+  if @is_near_removal(at.block) {
+    @finish_removal()
+    at = @position_at(place)
+  }
+
   neighbors = @neighbors_at(at)
   slot = @new_slot()
   @size += 1
@@ -159,7 +173,8 @@ pub simd fn OrderedList.insert(edit self, place: Place, report: fn(Relabeling)) 
 
 // Removes an item. No other item's label changes.
 pub fn OrderedList.remove(edit self, item: Item) fails Refusal {
-  @remove_slot(@locate(item))
+  if not @has(item) { fail :unknown_item }
+  @start_removal(item.slot)
   @size -= 1
 
   generation = item.generation + 1
@@ -178,6 +193,7 @@ pub simd fn OrderedList.move_run(
   report: fn(Relabeling),
 ) fails Refusal {
   (low, high) = (@node(first).label, @node(last).label)
+  @finish_removal()
   neighbors = @neighbors_at(@position_at(place))
   if high < low { fail :backward_run }
   if low <= @nodes[neighbors.previous].label < high { fail :place_inside_run }
@@ -211,8 +227,15 @@ fn OrderedList.item_in(self, slot: u32) -> Item {
   Item { slot, generation: @nodes[slot].generation }
 }
 
-inline fn OrderedList.item_ahead(self, place: Position) -> Item? { @item_at(@ahead(place)) }
-inline fn OrderedList.item_behind(self, place: Position) -> Item? { @item_at(@behind(place)) }
+inline fn OrderedList.item_ahead(self, place: Position) -> Item? {
+  at = @ahead(place)
+  if @is_leaving(at) { @item_at(@ahead(at.plus(1))) } else { @item_at(at) }
+}
+
+inline fn OrderedList.item_behind(self, place: Position) -> Item? {
+  at = @behind(place)
+  if @is_leaving(at) { @item_at(@behind(at)) } else { @item_at(at) }
+}
 
 inline fn OrderedList.item_at(self, at: Position) -> Item? {
   if at.block == rim { none } else { @item_in(@slot_at(at)) }
@@ -267,6 +290,8 @@ simd fn OrderedList.spread_around(
   label: u64,
   report: fn(Relabeling),
 ) {
+  @finish_removal()
+
   // The items between left and right have been counted.
   var left = @position_of(run.first), right = @position_of(run.last).plus(1), count = arrivals
   loop {

@@ -335,7 +335,10 @@ fn OrderedList.expect_sound_ring(self) {
     block = @blocks[number]
     expect block.previous == previous and block.size > 0
     expect previous == rim or max(block.size, @blocks[previous].size) >= small_size
-    for slot in block.slots[..block.size] { expect @nodes[slot].block == number }
+    for index, slot in block.slots[..block.size] {
+      expect @nodes[slot].block == number or @is_leaving(Position { block: number, index })
+    }
+
     previous = number
     count += 1
   }
@@ -417,10 +420,36 @@ test "moving away a block that's between two small ones joins them" {
   var twins = Twins.new(5 * capacity, 1 << 40)
   for _ in 1..capacity { twins.remove(3 * capacity) }
   for _ in 1..capacity { twins.remove(capacity) }
+  twins.list.finish_removal()
   expect twins.list.block_sizes() == [capacity, 1, capacity, 1, capacity]
 
   for _ in half..capacity { twins.remove(capacity + 1) }
   twins.move_run(capacity + 1, capacity + 1 + half, 0, true)
   twins.expect_alike()
   expect twins.list.block_sizes() == [half, capacity, 2, capacity]
+}
+
+// The insertion takes the removed item's slot, which may still be in its old block.
+test "an insertion agrees with the linked version wherever the latest removal was" {
+  size = 3 * capacity
+  start = Twins.new(size, each(u64(1), 1 << 40))
+  edges = [0, 1, capacity - 1, capacity, capacity + 1, 2 * capacity - 1, 2 * capacity, size - 1]
+  for removed in edges {
+    for at in edges {
+      for is_after in [true, false] {
+        var twins = copy start
+        twins.remove(removed)
+        twins.insert(at, is_after)
+        twins.expect_alike()
+      }
+    }
+  }
+}
+
+test "a list whose only item has been removed is empty" {
+  var twins = Twins.new(1, 10)
+  twins.remove(0)
+  twins.expect_alike()
+  twins.insert(0, each(true, false))
+  twins.expect_alike()
 }

@@ -5,6 +5,10 @@
 //
 // No block but the rim is empty, no two small blocks are neighbors, and each item's node names the
 // block that it's in.
+//
+// The slot that was removed last may still be in its block. Taking it out at once would wait for
+// that block, so the block is only prefetched. Code that reads the ring skips the slot, and code
+// that changes the ring near it calls `finish_removal` first.
 
 part of precedence
 
@@ -19,6 +23,10 @@ const half = capacity / 2
 
 // The place just before the slot at this index, or the end of the block if the index is its size.
 data Position { block: u32, index: Fill }
+
+// The slot that's been removed, but is still in this block. There's none if that's the rim. A new
+// item in another block may have the same slot already.
+data Leaving { block: u32 = rim, slot: u32 = ends }
 
 fn Position.plus(self, steps: Int) -> Position { Position { block: @block, index: @index + steps } }
 
@@ -55,9 +63,29 @@ inline fn OrderedList.add_slot(edit self, place: Position, slot: u32) {
   @nodes[slot].block = at.block
 }
 
-inline fn OrderedList.remove_slot(edit self, at: Position) {
-  @blocks[at.block].remove(at.index)
-  @merge_if_small(at.block)
+inline fn OrderedList.start_removal(edit self, slot: u32) {
+  @blocks.prefetch(@nodes[slot].block)
+  @finish_removal()  // This may move the slot to another block.
+  @leaving = Leaving { block: @nodes[slot].block, slot }
+}
+
+// A position that was found before this call may be wrong after it.
+inline fn OrderedList.finish_removal(edit self) {
+  Leaving { block, slot } = replace(edit @leaving, Leaving {})
+  if block == rim { return }
+  @blocks[block].remove(@blocks[block].index_of(slot))
+  @merge_if_small(block)
+}
+
+inline fn OrderedList.is_leaving(self, at: Position) -> Bool {
+  at.block == @leaving.block and at.block != rim and @slot_at(at) == @leaving.slot
+}
+
+// Whether the leaving slot is in this block or beside it, which is as far as adding a slot reaches.
+inline fn OrderedList.is_near_removal(self, block: u32) -> Bool {
+  leaving = @leaving.block
+  leaving != rim
+    and (leaving == block or leaving == @blocks[block].previous or leaving == @blocks[block].next)
 }
 
 // Moves a run to just after the slot `previous`, a piece at a time, and returns its length.
