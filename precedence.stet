@@ -66,6 +66,9 @@ const no_label: u64 = 0
 // items.
 const last_generation = u32.max_value()
 
+// How many items `next` and `previous` prefetch.
+const lookahead = 6
+
 // The generation counts the items that have been removed from this slot. A vacant slot is in no
 // block, and its `block` is the next vacant slot instead. That keeps a node to 16 bytes, so that it
 // never spans two cache lines.
@@ -109,12 +112,20 @@ pub fn OrderedList.last(self) -> Item? { @item_behind(@back()) }
 
 // Returns the item that follows this one, or none if this is the last.
 pub inline fn OrderedList.next(self, item: Item) -> Item? fails Refusal {
-  @item_ahead(@locate(item).plus(1))
+  at = @locate(item)
+  @prefetch_items(at.block, at.index + 2, @blocks[at.block].next)
+  if at.block != @leaving.block and at.index + 1 < @blocks[at.block].size {
+    return @item_in(@slot_at(at.plus(1)))
+  }
+
+  @item_ahead(at.plus(1))
 }
 
 // Returns the item that's just before this one, or none if this is the first.
 pub inline fn OrderedList.previous(self, item: Item) -> Item? fails Refusal {
-  @item_behind(@locate(item))
+  at = @locate(item)
+  @prefetch_items(at.block, at.index - 1 - lookahead, @blocks[at.block].previous)
+  @item_behind(at)
 }
 
 // Goes through the items in order, as in "for item in list.items()".
@@ -194,11 +205,14 @@ pub simd fn OrderedList.move_run(
 ) fails Refusal {
   (low, high) = (@node(first).label, @node(last).label)
   @finish_removal()
-  neighbors = @neighbors_at(@position_at(place))
+  at = @position_at(place)
+  neighbors = @neighbors_at(at)
   if high < low { fail :backward_run }
   if low <= @nodes[neighbors.previous].label < high { fail :place_inside_run }
   if neighbors.next == first.slot or neighbors.previous == last.slot { return }
 
+  @nodes.prefetch(neighbors.next)
+  @blocks.prefetch(@blocks[at.block].next)  // A split will need it.
   run = Run { first: first.slot, last: last.slot }
   count = @move_slots(run, neighbors.previous)
   if @choose_labels(run, count, neighbors) is some(spacing) {
@@ -225,6 +239,14 @@ inline fn OrderedList.locate(self, item: Item) -> Position {
 
 fn OrderedList.item_in(self, slot: u32) -> Item {
   Item { slot, generation: @nodes[slot].generation }
+}
+
+// A caller that steps to a neighbor usually goes on, and each step needs the last one's node. So
+// this starts to load the nodes of the block's slots from `start`, and the block that's past them.
+inline fn OrderedList.prefetch_items(self, block: u32, start: Int, beyond: u32) {
+  first = start.clamp(0, capacity - lookahead)
+  for k in 0..lookahead { @nodes.prefetch(@blocks[block].slots[first + k]) }
+  @blocks.prefetch(beyond)
 }
 
 inline fn OrderedList.item_ahead(self, place: Position) -> Item? {
@@ -312,6 +334,7 @@ inline fn OrderedList.pass_back(self, edit at: Position, low: u64) -> u64 {
   var count: u64 = 0
   loop {
     block = @blocks[at.block]
+    @blocks.prefetch(block.previous)
     while at.index > 0 and @nodes[block.slots[at.index - 1]].label >= low {
       at.index -= 1
       count += 1
@@ -327,6 +350,7 @@ inline fn OrderedList.pass_forward(self, edit at: Position, high: u64) -> u64 {
   var count: u64 = 0
   loop {
     block = @blocks[at.block]
+    @blocks.prefetch(block.next)
     while at.index < block.size and @nodes[block.slots[at.index]].label <= high {
       at.index += 1
       count += 1
