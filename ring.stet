@@ -16,7 +16,7 @@ part of precedence
 const rim: u32 = 0
 
 // A block with fewer slots than this is small, and joins a neighbor that has room for them.
-const small_size = capacity / 4
+const small_size = 10
 
 // The most slots that are put in a block at once. One split always makes room for this many.
 const half = capacity / 2
