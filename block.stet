@@ -24,7 +24,10 @@ pub fn Block.has_room_for(self, count: Fill) -> Bool { @size + count <= capacity
 // Returns the index of a slot, which must be in the block. It takes the first match, since a
 // leftover may be the same.
 pub inline fn Block.index_of(self, slot: u32) -> Fill {
-  masks.first_set_bit(masks.bitmask_x32(k => @slots[min(k, capacity - 1)] == slot))
+  // The two rows overlap, since a row that ran past the slots would be put together on the stack.
+  low = masks.bitmask_x16(k => @slots[k] == slot)
+  high = masks.bitmask_x16(k => @slots[capacity - 16 + k] == slot)
+  masks.first_set_bit(u64(low) | (u64(high) << (capacity - 16)))
 }
 
 pub inline fn Block.insert(edit self, index: Fill, slot: u32) {
