@@ -16,7 +16,8 @@ table relabelings_allowed_per_call(workload: Workload) -> Int {
 fn main() {
   check_workloads()
   check_long_move()
-  check_outline()
+  check_outline(100_000, 20, (598_612, 2_479_863, 0xaae3_29e5_4872_0490))
+  check_outline(1_000_000, 30, (8_991_768, 39_040_483, 0x66ac_b0e0_bbe0_885d))
 }
 
 fn check_workloads() {
@@ -41,18 +42,17 @@ fn check_long_move() {
   }
 }
 
-// Edits an outline with every kind of call. The numbers are those that the first version of the
-// list gave, so they change if any label does.
-fn check_outline() {
-  var editor = Editor.new(calls / 10)
-  for _ in 0..20 {
-    editor.make_calls(calls / 10)
+// Edits an outline with every kind of call, and walks it after each round of `size` calls. The
+// answers are those that the first version of the list gave, so they change if any label does.
+fn check_outline(size: Size, rounds: Int, answers: (Int, Int, u64)) {
+  var editor = Editor.new(size)
+  for _ in 0..rounds {
+    editor.make_calls(size)
     editor.walk()
   }
 
   if not editor.is_in_step() { panic("the saved labels are wrong after editing an outline") }
-  if (editor.earlier, editor.reports, editor.digest)
-      != (598_612, 2_479_863, 0xaae3_29e5_4872_0490) {
+  if (editor.earlier, editor.reports, editor.digest) != answers {
     panic("editing an outline gave different answers")
   }
 }
