@@ -7,7 +7,6 @@ pub module
 
 part ring
 
-import hint
 import ./block { Block, Fill, capacity }
 import ./spacing { Count, Gap, Heading, Spacing, Streak, max_label, position_bits, sparse_range }
 
@@ -129,10 +128,15 @@ pub inline fn OrderedList.previous(self, item: Item) -> Item? fails Refusal {
 }
 
 // Goes through the items in order, as in "for item in list.items()".
-pub fn OrderedList.items(self) -> Items { Items { list: self, slots: [], at: 0, rest: @front() } }
+pub fn OrderedList.items(self) -> Items {
+  Leaving { block, slot } = @leaving
+  skipped = Position { block, index: @blocks[block].index_of(slot) }
+  Items { list: self, slots: [], at: 0, rest: @front(), skipped }
+}
 
-// The items that are left are those in `slots` from `at` on, and then those past `rest`.
-pub type Items { list: read OrderedList, slots: [u32], at: Size, rest: Position }
+// The items that are left are those in `slots` from `at` on, and then those past `rest`, apart
+// from the leaving slot at `skipped`.
+pub type Items { list: read OrderedList, slots: [u32], at: Size, rest: Position, skipped: Position }
 
 pub Items is Iterator {
   fn next(edit self) -> Item? {
@@ -141,10 +145,10 @@ pub Items is Iterator {
       block = @list.blocks[@rest.block]
       @list.blocks.prefetch(block.next)
       @at = @rest.index
-      if @rest.block == @list.leaving.block and @at == 0 {
-        hint.cold_path()
-        @slots = block.slots[..block.index_of(@list.leaving.slot)]
-        @rest.index = @slots.size + 1
+      if @rest.block == @skipped.block and @at == 0 {
+        // This block is taken in two parts, on either side of the leaving slot.
+        @slots = block.slots[..@skipped.index]
+        @rest = @skipped.plus(1)
       } else {
         @slots = block.slots[..block.size]
         @rest = Position { block: block.next, index: 0 }
@@ -204,7 +208,7 @@ pub simd fn OrderedList.move_run(
   report: fn(Relabeling),
 ) fails Refusal {
   (low, high) = (@node(first).label, @node(last).label)
-  @finish_removal()
+  @finish_removal()  // A caller can't see this, so it needn't wait for the checks.
   at = @position_at(place)
   neighbors = @neighbors_at(at)
   if high < low { fail :backward_run }

@@ -18,7 +18,7 @@ const rim: u32 = 0
 // A block with fewer slots than this is small, and joins a neighbor that has room for them.
 const small_size = 10
 
-// The most slots that are put in a block at once. One split always makes room for this many.
+// The most slots that a move puts in a block at once. One split always makes room for this many.
 const half = capacity / 2
 
 // The place just before the slot at this index, or the end of the block if the index is its size.
@@ -141,24 +141,32 @@ fn OrderedList.split(edit self, at: Position, count: Fill) -> Position {
   if fits_here { at } else { to }
 }
 
+fn OrderedList.is_small(self, block: u32) -> Bool { @blocks[block].size < small_size }
+
 inline fn OrderedList.merge_if_small(edit self, block: u32) {
-  if @blocks[block].size < small_size { @merge(block) }
+  if @is_small(block) { @merge(block) }
 }
 
 fn OrderedList.merge(edit self, block: u32) {
-  Block { slots, size, previous, next } = @blocks[block]
+  Block { size, previous, next, .. } = @blocks[block]
   if previous != rim and @blocks[previous].has_room_for(size) {
-    @add_slots(@end_of(previous), slots[..size])
-    @remove_block(block)
+    @empty_into(block, @end_of(previous))
 
     // That may have made neighbors of two small blocks.
-    if next != rim and @blocks[previous].size < small_size { @merge(previous) }
+    if next != rim and @is_small(previous) and @is_small(next) {
+      @empty_into(next, @end_of(previous))
+    }
   } else if next != rim and @blocks[next].has_room_for(size) {
-    @add_slots(Position { block: next, index: 0 }, slots[..size])
-    @remove_block(block)
+    @empty_into(block, Position { block: next, index: 0 })
   } else if size == 0 {
     @remove_block(block)
   }
+}
+
+fn OrderedList.empty_into(edit self, block: u32, to: Position) {
+  Block { slots, size, .. } = @blocks[block]
+  @add_slots(to, slots[..size])
+  @remove_block(block)
 }
 
 // Adds an empty block after this one.
