@@ -54,23 +54,34 @@ demo/main.stet is a small layer panel. Build and run it with
   nothing and reports nothing.
 
 ## Speed
-An item takes 24 bytes, and the list never shrinks. Comparing and removing take constant time. An
-insertion relabels O(log n) items on average, though a rare one can relabel most of the list. Moving
-a run costs about as much as inserting its items.
+An item takes about 23 bytes: 16 for its label and identity, and the rest in blocks of up to 29 slot
+numbers, which keep the order. That's 20 in all if you only add at the ends, and about 40 if every
+block is as empty as it can get. The list never shrinks.
 
-These are from one machine, for a million calls by a caller that saves every label. The random
-workloads mostly wait for memory. To measure your own machine, run
+Comparing and removing take constant time. An insertion relabels O(log n) items on average, though a
+rare one can relabel most of the list. Moving a run costs about as much as inserting its items. To go
+through a long list, use `items()`, which is quicker than calling `next` again and again.
+
+These times are from one machine, for a caller that saves every label, and on a large list they're
+mostly spent waiting for memory.
+
+bench/outline.stet edits an outline, which grows from a million items to 5.5 million over thirty
+million mixed calls, and walks it after every million. The calls take 6.8 s and the walks 1.0 s. The
+peak memory is 209 MB, of which about 120 is the list's. To measure your own machine, run
+`stet build bench/edit_outline.stet -o tmp/outline && tmp/outline`.
+
+This table is for a million calls of one kind, from
 `stet build bench/main.stet -o tmp/bench && tmp/bench`.
 
 | Workload | ns a call | Other items relabeled a call |
 |-|-:|-:|
-| `precedes`, on random items | 16 | |
-| Adding at either end | 18 | 0 |
-| Inserting in one place, as in typing | 18 | 0.9 to 1.4 |
-| Inserting at random | 200 | 0.35 |
-| Typing in eight places in turn | 100 | 13 |
-| Always inserting between the two newest items | 85 | 17 (21 over 20 million calls) |
-| Moving runs of four at random | 540 | 0 |
+| `precedes`, on random items | 18 | |
+| Adding at either end | 35 to 50 | 0 |
+| Inserting in one place, as in typing | 40 | 0.9 to 1.4 |
+| Inserting at random | 280 | 0.35 |
+| Typing in eight places in turn | 175 | 13 |
+| Always inserting between the two newest items | 160 | 17 (21 over 20 million calls) |
+| Moving runs of four at random | 1,000 | 0 |
 
 ## What's proved
 The arithmetic on labels is proved, and the code in spacing.stet can't panic.
@@ -82,15 +93,17 @@ The arithmetic on labels is proved, and the code in spacing.stet can't panic.
 - The labels that spread those items over the range rise evenly, and lie inside it.
 
 ## What's only tested
-The list itself is only tested: finding the gap, counting a range's items, linking, writing labels
-and reporting them. So these three promises are tested, and not proved:
+The list itself is only tested: keeping the order in blocks, finding the gap, counting a range's
+items, writing labels and reporting them. So these three promises are tested, and not proved:
 - Comparing two current labels always agrees with the list's order.
 - No other item is relabeled while there's a free label for each one that's inserted or moved.
 - Every changed label is reported, once.
 
 model.tests checks them against a plain List after every step of generated insertions, moves and
 removals. It also checks that the range that's spread is the smallest, and that a refused move changes
-nothing. test/scale.stet checks saved labels and limits the count of relabelings over a million calls
-of each workload. The O(log n) average is the usual result for this method, and isn't proved here.
-No test reaches `:full`, which takes about 100 GB. The list's indexes and sums are checked at run
-time.
+nothing. Generated edits also have to give the same slots, labels and reports as the simpler linked
+list in linked.tests. test/scale.stet checks saved labels and limits the count of relabelings over a
+million calls of each workload, and checks that the outline above gives the linked list's answers.
+
+The O(log n) average is the usual result for this method, and isn't proved here. No test reaches
+`:full`, which takes about 100 GB. The list's indexes and sums are checked at run time.
