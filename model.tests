@@ -16,7 +16,14 @@ pub type Checked {
 // A place that names its item by an index, which wraps around so that any number will do.
 pub type Spot = first | last | before(u16) | after(u16)
 
-pub type Step = insert(Spot) | remove(u16) | move_run(u16, u16, Spot)
+// Which of a call's items is replaced by one that has been removed.
+pub type Stale = place | first | last
+
+pub type Step =
+  | insert(Spot)
+  | remove(u16)
+  | move_run(u16, u16, Spot)
+  | use_removed(u16, Stale, u16, u16, Spot)
 
 pub fn Checked.new(take list: OrderedList) -> Checked {
   order = list.items().list()
@@ -31,6 +38,9 @@ pub fn Checked.take_step(edit self, step: Step) {
     :remove(n) => if not @order.is_empty() { @remove(Int(n) % @order.size) }
     :move_run(first, last, spot) => if not @order.is_empty() {
       @move_run(Int(first) % @order.size, Int(last) % @order.size, spot)
+    }
+    :use_removed(n, stale, first, last, spot) => if not @removed.is_empty() {
+      @use_removed(@removed[Int(n) % @removed.size], stale, first, last, spot)
     }
   }
 
@@ -86,6 +96,20 @@ fn Checked.move_run(edit self, first: Int, last: Int, spot: Spot) {
   @order = others[..new_at] + run + others[new_at..]
   @apply(changes)
   @expect_least_relabeling(before, new_at, @words(@order))
+}
+
+// A call that names a removed item is refused for that, whatever else is wrong with it.
+fn Checked.use_removed(edit self, gone: Item, stale: Stale, from: u16, to: u16, spot: Spot) {
+  beside_gone: Place = if spot is :first | :before(_) { :before(gone) } else { :after(gone) }
+  place = if stale == :place { beside_gone } else { @resolve(spot).0 }
+  first = if stale == :first or @order.is_empty() { gone } else { @order[Int(from) % @order.size] }
+  last = if stale == :last or @order.is_empty() { gone } else { @order[Int(to) % @order.size] }
+
+  var reports = 0
+  expect @list.move_run(first, last, place, _ => { reports += 1 }) fails :unknown_item
+  expect @list.insert(beside_gone, _ => { reports += 1 }) fails :unknown_item
+  expect @list.remove(gone) fails :unknown_item
+  expect reports == 0
 }
 
 // Returns the place, and the number of items that are before it.

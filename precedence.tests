@@ -150,6 +150,24 @@ test "a removed item is refused, even after its slot has been used again" {
   expect list == before
 }
 
+test "a removed item is the reason that's given, whatever else is wrong with a move" {
+  var list = list_with([10, 20, 30, 40])
+  [a, b, c, gone] = list.items().list() else panic("there are four")
+  list.remove(gone)
+  if each(true, false) { expect list.insert(:last, no_report).slot == gone.slot }
+
+  labels = list.labels()
+  expect list.move_run(c, a, each(Place.before(gone), :after(gone)), no_report) fails :unknown_item
+  expect list.move_run(gone, a, :after(b), no_report) fails :unknown_item
+  expect list.move_run(a, gone, :after(b), no_report) fails :unknown_item
+  expect list.move_run(c, a, :after(b), no_report) fails :backward_run
+  expect list.labels() == labels
+}
+
+test "every refusal has its own message" {
+  expect Set.of(Refusal.all.map(refusal => "{refusal}")).size == Refusal.all.size
+}
+
 test "a removed item's label is free for the next one" {
   var list = list_with([10, 11, 12])
   list.remove(list.at(1))
