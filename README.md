@@ -105,5 +105,5 @@ nothing. Generated edits also have to give the same slots, labels and reports as
 list in linked.tests. test/scale.stet checks saved labels and limits the count of relabelings over a
 million calls of each workload, and checks that the outline above gives the linked list's answers.
 
-The O(log n) average is the usual result for this method, and isn't proved here. No test reaches
-`:full`, which takes about 100 GB. The list's indexes and sums are checked at run time.
+The O(log n) average is the usual result for this method, and isn't proved here. `:full` is
+tested on lists with a few slots. The list's indexes and sums are checked at run time.

@@ -9,6 +9,7 @@ pub type Checked {
   pub readonly list: OrderedList,
   order: List<Item>,
   saved: Map<Item, Label>,
+  slots: Int,  // The most items that the list can hold.
   removed: List<Item> = [],
   pub readonly spreads: Int = 0,  // The calls that found no gap.
 }
@@ -25,11 +26,11 @@ pub type Step =
   | move_run(u16, u16, Spot)
   | use_removed(u16, Stale, u16, u16, Spot)
 
-pub fn Checked.new(take list: OrderedList) -> Checked {
+pub fn Checked.new(take list: OrderedList, slots: Int = (1 << 32) - 1) -> Checked {
   order = list.items().list()
   var saved = Map<Item, Label>()
   for item in order { saved[item] = list.label(item) }
-  Checked { list, order, saved }
+  Checked { list, order, saved, slots }
 }
 
 pub fn Checked.take_step(edit self, step: Step) {
@@ -51,6 +52,12 @@ fn Checked.insert(edit self, spot: Spot) {
   (place, at) = @resolve(spot)
   others = @words(@order)
   var changes = List<Relabeling>()
+  if @order.size == @slots {
+    expect @list.insert(place, change => changes.push(change)) fails :full
+    expect changes.is_empty()
+    return
+  }
+
   item = @list.insert(place, change => changes.push(change))
   expect not @order.has(item) and not @removed.has(item)
 

@@ -81,7 +81,8 @@ data Run { first: u32, last: u32 }
 
 pub type OrderedList {
   nodes: List<Node>,
-  vacant: u32 = ends,  // The first slot to use again.
+  vacant: u32 = ends,                // The first slot to use again.
+  last_slot: u32 = u32.max_value(),  // Only tests lower this, since a full list takes 100 GB.
   blocks: List<Block>,
   vacant_block: u32 = rim,  // The first block to use again. Each one's `next` leads to another.
   leaving: Leaving = Leaving {},
@@ -282,7 +283,8 @@ inline fn OrderedList.neighbors_at(self, at: Position) -> Neighbors {
 
 inline fn OrderedList.new_slot(edit self) -> u32 {
   if @vacant != ends { return replace(edit @vacant, @nodes[@vacant].block) }
-  slot = u32.of(@nodes.size) else fail Refusal.full
+  if @nodes.size > @last_slot { fail Refusal.full }
+  slot = u32(@nodes.size)
   @nodes.push(Node {})
   slot
 }

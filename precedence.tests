@@ -193,6 +193,33 @@ test "a slot is retired before its generation can start over" {
   expect list.insert(:last, no_report).slot == 2
 }
 
+test "a full list refuses an insertion, changes nothing, and takes one again after a removal" {
+  var list = list_with([10, 11, 12])
+  list.last_slot = 3
+  [a, b, c] = list.items().list() else panic("there are three")
+  place = each(Place.first, :last, :before(c), :after(a))
+
+  before = copy list
+  expect list.insert(place, no_report) fails :full
+  expect list == before
+
+  list.move(c, :first, _ => {})
+  list.remove(b)
+  expect list.insert(place, _ => {}).slot == b.slot
+  expect list.insert(:after(b), no_report) fails :unknown_item
+  expect list.insert(place, no_report) fails :full
+  expect list.size == 3
+}
+
+test "a retired slot doesn't make room in a full list" {
+  var list = list_with([10, 20])
+  list.last_slot = 2
+  list.nodes[1].generation = last_generation - 1
+  list.remove(list.at(0))
+  expect list.insert(:last, no_report) fails :full
+  expect list.size == 1 and list.labels() == [20]
+}
+
 test "an item from a copy of the list isn't found in a vacant slot" {
   var list = list_with([10])
   list.remove(list.at(0))
@@ -236,6 +263,13 @@ test "a new list agrees with the plain version" (steps: List<Step>) {
 
 test "a crowded list agrees with the plain version" (crowd: Crowd, holes: u16, steps: List<Step>) {
   var checked = Checked.new(crowded_list(crowd, holes))
+  for step in steps { checked.take_step(step) }
+}
+
+test "a list with few slots agrees with the plain version" (crowd: Crowd, steps: List<Step>) {
+  var list = crowded_list(crowd, 0b1111_1111_0000)
+  list.last_slot = 5
+  var checked = Checked.new(list, slots: 5)
   for step in steps { checked.take_step(step) }
 }
 
