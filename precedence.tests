@@ -7,13 +7,13 @@ fn list_with(labels: [u64]) -> OrderedList {
   var list = OrderedList.new()
   for label in labels {
     item = list.insert(:last, _ => {}) catch _ { panic("a short list has room") }
-    list.nodes[item.slot].label = label
+    list.ring.nodes[item.slot].label = label
   }
 
   list
 }
 
-fn OrderedList.labels(self) -> List<u64> { @items().map(item => @nodes[item.slot].label) }
+fn OrderedList.labels(self) -> List<u64> { @items().map(item => @ring.nodes[item.slot].label) }
 
 fn OrderedList.at(self, index: Int) -> Item {
   @items().get(index) else panic("the list is shorter than the test expects")
@@ -182,13 +182,13 @@ test "a steady turnover of items needs no more memory" {
     for _ in 0..3 { _ = list.insert(:last, no_report) }
   }
 
-  expect list.nodes.size == 4 and list.blocks.size == 2
+  expect list.ring.nodes.size == 4 and list.ring.blocks.size == 2
 }
 
 // No generated test would get this far, so it starts just short of the limit.
 test "a slot is retired before its generation can start over" {
   var list = list_with([10])
-  list.nodes[1].generation = last_generation - 1
+  list.ring.nodes[1].generation = last_generation - 1
   list.remove(list.at(0))
   expect list.insert(:last, no_report).slot == 2
 }
@@ -214,7 +214,7 @@ test "a full list refuses an insertion, changes nothing, and takes one again aft
 test "a retired slot doesn't make room in a full list" {
   var list = list_with([10, 20])
   list.last_slot = 2
-  list.nodes[1].generation = last_generation - 1
+  list.ring.nodes[1].generation = last_generation - 1
   list.remove(list.at(0))
   expect list.insert(:last, no_report) fails :full
   expect list.size == 1 and list.labels() == [20]
@@ -379,7 +379,7 @@ fn plain(change: Relabeling) -> Change {
 }
 
 // Checks the rules at the top of ring.stet, and that no block has been lost.
-fn OrderedList.expect_sound_ring(self) {
+fn Ring.expect_sound(self) {
   expect @blocks[rim].size == 0 and @blocks[rim].slots.all(slot => slot == ends)
   var previous = rim, count = 1
   while @blocks[previous].next != rim {
@@ -406,7 +406,7 @@ fn OrderedList.expect_sound_ring(self) {
 }
 
 fn Twins.expect_alike(self) {
-  @list.expect_sound_ring()
+  @list.ring.expect_sound()
   expect @list.items().list() == @order and @list.size == @order.size
   expect @list.first() == @order.first() and @list.last() == @order.last()
   for at, item in @order {
@@ -451,7 +451,7 @@ test "the list still gives the linked version's answers after many edits" {
   for _ in 0..60 { twins.edit_somewhere(edit rng) }
 }
 
-fn OrderedList.block_sizes(self) -> List<u32> {
+fn Ring.block_sizes(self) -> List<u32> {
   var sizes = List<u32>(), block = @blocks[rim].next
   while block != rim {
     sizes.push(@blocks[block].size)
@@ -465,20 +465,20 @@ test "adding at either end fills each block" {
   var list = OrderedList.new()
   place = each(Place.first, :last)
   for _ in 0..3 * capacity { _ = list.insert(place, no_report) }
-  expect list.block_sizes() == [capacity, capacity, capacity]
+  expect list.ring.block_sizes() == [capacity, capacity, capacity]
 }
 
 test "moving away a block that's between two small ones joins them" {
   var twins = Twins.new(5 * capacity, 1 << 40)
   for _ in 1..capacity { twins.remove(3 * capacity) }
   for _ in 1..capacity { twins.remove(capacity) }
-  twins.list.finish_removal()
-  expect twins.list.block_sizes() == [capacity, 1, capacity, 1, capacity]
+  twins.list.ring.finish_removal()
+  expect twins.list.ring.block_sizes() == [capacity, 1, capacity, 1, capacity]
 
   for _ in half..capacity { twins.remove(capacity + 1) }
   twins.move_run(capacity + 1, capacity + 1 + half, 0, true)
   twins.expect_alike()
-  expect twins.list.block_sizes() == [half, capacity, 2, capacity]
+  expect twins.list.ring.block_sizes() == [half, capacity, 2, capacity]
 }
 
 // The insertion takes the removed item's slot, which may still be in its old block.

@@ -28,68 +28,95 @@ data Position { block: u32, index: Fill }
 // item in another block may have the same slot already.
 data Leaving { block: u32 = rim, slot: u32 = ends }
 
-fn Position.plus(self, steps: Int) -> Position { Position { block: @block, index: @index + steps } }
-
-fn OrderedList.front(self) -> Position { Position { block: @blocks[rim].next, index: 0 } }
-fn OrderedList.back(self) -> Position { @end_of(@blocks[rim].previous) }
-
-fn OrderedList.end_of(self, block: u32) -> Position {
-  Position { block, index: @blocks[block].size }
+// A change takes several steps, and the list's rules don't hold between them. So the steps are
+// methods of this part of the list, and not of the list itself.
+type Ring {
+  nodes: List<Node> = [Node {}],  // By slot.
+  blocks: List<Block> = [Block {}],
+  vacant_block: u32 = rim,  // The first block to use again. Each one's `next` leads to another.
+  leaving: Leaving = Leaving {},
 }
 
-inline fn OrderedList.position_of(self, slot: u32) -> Position {
+fn Position.plus(self, steps: Int) -> Position { Position { block: @block, index: @index + steps } }
+
+fn Ring.front(self) -> Position { Position { block: @blocks[rim].next, index: 0 } }
+fn Ring.back(self) -> Position { @end_of(@blocks[rim].previous) }
+
+fn Ring.end_of(self, block: u32) -> Position { Position { block, index: @blocks[block].size } }
+
+inline fn Ring.position_of(self, slot: u32) -> Position {
   block = @nodes[slot].block
   Position { block, index: @blocks[block].index_of(slot) }
 }
 
-inline fn OrderedList.slot_at(self, at: Position) -> u32 { @blocks[at.block].slots[at.index] }
+inline fn Ring.slot_at(self, at: Position) -> u32 { @blocks[at.block].slots[at.index] }
+
+fn Ring.item_in(self, slot: u32) -> Item { Item { slot, generation: @nodes[slot].generation } }
 
 // Returns the position of the first slot past this place, which is in the rim if there's none.
-inline fn OrderedList.ahead(self, at: Position) -> Position {
+inline fn Ring.ahead(self, at: Position) -> Position {
   block = @blocks[at.block]
   if at.index < block.size { at } else { Position { block: block.next, index: 0 } }
 }
 
 // Returns the position of the last slot before this place, which is in the rim if there's none.
-inline fn OrderedList.behind(self, at: Position) -> Position {
+inline fn Ring.behind(self, at: Position) -> Position {
   if at.index > 0 { return at.plus(-1) }
   block = @blocks[at.block].previous
   if block == rim { Position { block, index: 0 } } else { @end_of(block).plus(-1) }
 }
 
-inline fn OrderedList.add_slot(edit self, place: Position, slot: u32) {
+inline fn Ring.item_ahead(self, place: Position) -> Item? {
+  at = @ahead(place)
+  if @is_leaving(at) { @item_at(@ahead(at.plus(1))) } else { @item_at(at) }
+}
+
+inline fn Ring.item_behind(self, place: Position) -> Item? {
+  at = @behind(place)
+  if @is_leaving(at) { @item_at(@behind(at)) } else { @item_at(at) }
+}
+
+inline fn Ring.item_at(self, at: Position) -> Item? {
+  if at.block == rim { none } else { @item_in(@slot_at(at)) }
+}
+
+inline fn Ring.neighbors_at(self, at: Position) -> Neighbors {
+  Neighbors { previous: @slot_at(@behind(at)), next: @slot_at(@ahead(at)) }
+}
+
+inline fn Ring.add_slot(edit self, place: Position, slot: u32) {
   at = @make_room(place, 1)
   @blocks[at.block].insert(at.index, slot)
   @nodes[slot].block = at.block
 }
 
-inline fn OrderedList.start_removal(edit self, slot: u32) {
+inline fn Ring.start_removal(edit self, slot: u32) {
   @blocks.prefetch(@nodes[slot].block)
   @finish_removal()  // This may move the slot to another block.
   @leaving = Leaving { block: @nodes[slot].block, slot }
 }
 
 // A position that was found before this call may be wrong after it.
-inline fn OrderedList.finish_removal(edit self) {
+inline fn Ring.finish_removal(edit self) {
   Leaving { block, slot } = replace(edit @leaving, Leaving {})
   if block == rim { return }
   @blocks[block].remove(@blocks[block].index_of(slot))
   @merge_if_small(block)
 }
 
-inline fn OrderedList.is_leaving(self, at: Position) -> Bool {
+inline fn Ring.is_leaving(self, at: Position) -> Bool {
   at.block == @leaving.block and at.block != rim and @slot_at(at) == @leaving.slot
 }
 
 // Whether the leaving slot is in this block or beside it, which is as far as adding a slot reaches.
-inline fn OrderedList.is_near_removal(self, block: u32) -> Bool {
+inline fn Ring.is_near_removal(self, block: u32) -> Bool {
   leaving = @leaving.block
   leaving != rim
     and (leaving == block or leaving == @blocks[block].previous or leaving == @blocks[block].next)
 }
 
 // Moves a run to just after the slot `previous`, a piece at a time, and returns its length.
-inline fn OrderedList.move_slots(edit self, run: Run, previous: u32) -> Count {
+inline fn Ring.move_slots(edit self, run: Run, previous: u32) -> Count {
   var first = run.first, placed = previous, count = 0
   while placed != run.last {
     from = @position_of(first)
@@ -112,7 +139,7 @@ inline fn OrderedList.move_slots(edit self, run: Run, previous: u32) -> Count {
 }
 
 // The block must have room for them.
-inline fn OrderedList.add_slots(edit self, at: Position, slots: [u32]) {
+inline fn Ring.add_slots(edit self, at: Position, slots: [u32]) {
   @blocks[at.block].insert_all(at.index, slots)
   for slot in slots {
     @nodes.prefetch(slot)  // Stores that miss the cache overlap less well than prefetches.
@@ -121,13 +148,13 @@ inline fn OrderedList.add_slots(edit self, at: Position, slots: [u32]) {
 }
 
 // Returns a position for the same place in the order, in a block that has room for count slots.
-inline fn OrderedList.make_room(edit self, at: Position, count: Fill) -> Position {
+inline fn Ring.make_room(edit self, at: Position, count: Fill) -> Position {
   if at.block != rim and @blocks[at.block].has_room_for(count) { at } else { @split(at, count) }
 }
 
 // Passes the block's last slots on to the next block, or to a new one. The block keeps every slot
 // that's before the place, so that typing and appending leave full blocks behind them.
-fn OrderedList.split(edit self, at: Position, count: Fill) -> Position {
+fn Ring.split(edit self, at: Position, count: Fill) -> Position {
   Block { slots, size, previous, next } = @blocks[at.block]
   if at.index == 0 and previous == rim { return Position { block: @add_block(rim), index: 0 } }
 
@@ -141,13 +168,13 @@ fn OrderedList.split(edit self, at: Position, count: Fill) -> Position {
   if fits_here { at } else { to }
 }
 
-fn OrderedList.is_small(self, block: u32) -> Bool { @blocks[block].size < small_size }
+fn Ring.is_small(self, block: u32) -> Bool { @blocks[block].size < small_size }
 
-inline fn OrderedList.merge_if_small(edit self, block: u32) {
+inline fn Ring.merge_if_small(edit self, block: u32) {
   if @is_small(block) { @merge(block) }
 }
 
-fn OrderedList.merge(edit self, block: u32) {
+fn Ring.merge(edit self, block: u32) {
   Block { size, previous, next, .. } = @blocks[block]
   if previous != rim and @blocks[previous].has_room_for(size) {
     @empty_into(block, @end_of(previous))
@@ -163,14 +190,14 @@ fn OrderedList.merge(edit self, block: u32) {
   }
 }
 
-fn OrderedList.empty_into(edit self, block: u32, to: Position) {
+fn Ring.empty_into(edit self, block: u32, to: Position) {
   Block { slots, size, .. } = @blocks[block]
   @add_slots(to, slots[..size])
   @remove_block(block)
 }
 
 // Adds an empty block after this one.
-fn OrderedList.add_block(edit self, previous: u32) -> u32 {
+fn Ring.add_block(edit self, previous: u32) -> u32 {
   var block = @vacant_block
   if block == rim {
     block = u32(@blocks.size)
@@ -184,13 +211,13 @@ fn OrderedList.add_block(edit self, previous: u32) -> u32 {
   block
 }
 
-fn OrderedList.remove_block(edit self, block: u32) {
+fn Ring.remove_block(edit self, block: u32) {
   @link(@blocks[block].previous, @blocks[block].next)
   @blocks[block].size = 0
   @blocks[block].next = replace(edit @vacant_block, block)
 }
 
-fn OrderedList.link(edit self, previous: u32, next: u32) {
+fn Ring.link(edit self, previous: u32, next: u32) {
   @blocks[previous].next = next
   @blocks[next].previous = previous
 }
