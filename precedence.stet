@@ -5,7 +5,7 @@
 
 pub module
 
-part labels, ring
+part labels, layout, ranks, ring
 
 import ./block { Block, Fill, capacity }
 import ./spacing { Count, Gap, Heading, Spacing, Streak, max_label, position_bits, sparse_range }

@@ -19,6 +19,24 @@ fn OrderedList.at(self, index: Int) -> Item {
   @items().get(index) else panic("the list is shorter than the test expects")
 }
 
+// Every field that exists at run time. A list has no `==`, since only proofs can read the others.
+data State {
+  nodes: List<Node>,
+  blocks: List<Block>,
+  vacant_block: u32,
+  leaving: Leaving,
+  vacant: u32,
+  last_slot: u32,
+  size: Size,
+  trend: Trend,
+}
+
+fn OrderedList.state(self) -> State {
+  OrderedList { ring, vacant, last_slot, size, trend, .. } = self
+  Ring { nodes, blocks, vacant_block, leaving, .. } = ring
+  State { nodes, blocks, vacant_block, leaving, vacant, last_slot, size, trend }
+}
+
 fn no_report(change: Relabeling) { panic("nothing should be relabeled, but there was {change}") }
 
 test "an empty list has no items" {
@@ -115,7 +133,7 @@ test "moving a run to where it already is changes nothing" {
   before = copy list
   list.move_run(b, c, each(Place.after(a), :before(b), :after(c), :before(d)), no_report)
   list.move_run(a, d, each(Place.first, :last), no_report)
-  expect list == before
+  expect list.state() == before.state()
 }
 
 test "a move that makes no sense is refused, and changes nothing" {
@@ -125,7 +143,7 @@ test "a move that makes no sense is refused, and changes nothing" {
   expect list.move_run(b, a, :last, no_report) fails :backward_run
   inside = each(Place.after(a), :before(b), :after(b), :before(c))
   expect list.move_run(a, c, inside, no_report) fails :place_inside_run
-  expect list == before
+  expect list.state() == before.state()
 }
 
 test "a removed item is refused, even after its slot has been used again" {
@@ -147,7 +165,7 @@ test "a removed item is refused, even after its slot has been used again" {
   expect list.move_run(kept, gone, :last, no_report) fails :unknown_item
   expect list.move(kept, :after(gone), no_report) fails :unknown_item
   expect list.insert(each(Place.before(gone), Place.after(gone)), no_report) fails :unknown_item
-  expect list == before
+  expect list.state() == before.state()
 }
 
 test "a removed item is the reason that's given, whatever else is wrong with a move" {
@@ -201,7 +219,7 @@ test "a full list refuses an insertion, changes nothing, and takes one again aft
 
   before = copy list
   expect list.insert(place, no_report) fails :full
-  expect list == before
+  expect list.state() == before.state()
 
   list.move(c, :first, _ => {})
   list.remove(b)
