@@ -29,21 +29,58 @@ simd fn Ring.spread_around(
   edit self,
   run: Run,
   arrivals: Count,
-  label: u64,
+  previous: u32,
   report: fn(Relabeling),
 ) {
+  spec was = old self
+  spec start = was.rank(run.first)
+  proved require @is_tidy() and @ranks.count < 1 << 32 and @has_at(start - 1, previous)
+  proved require start >= 0 and @rank(run.last) == start + arrivals - 1
+  proved require @is_ordered_except(start, arrivals)
+  claim @is_relabeling_of(was) and @is_ordered()
+
   @finish_removal()
+  spec settled = self
+  proof same_order_keeps_ordering(was, self, start, arrivals)
+  proof ranks_differ(self)
+  label = @nodes[previous].label
 
   // The items between left and right have been counted.
   var left = @position_of(run.first), right = @position_of(run.last).plus(1), count = arrivals
   loop {
+    invariant self == settled and @can_edit(left) and @can_edit(right)
+    invariant @rank_of(left) <= start and start + arrivals <= @rank_of(right) <= @ranks.count
+    invariant 0 <= @rank_of(left) and count == @rank_of(right) - @rank_of(left)
+
+    spec uncounted = @ranks.count - count
+
+    decreases uncounted
+
     // Widening a range never lowers its count, so any that's too small for the count so far can be
     // skipped.
     range = sparse_range(label, count)
     count += @pass_back(edit left, range.low)
     count += @pass_forward(edit right, range.high())
     if range.is_sparse_for(count) {
+      proof outsiders_are_outside(
+        self,
+        start,
+        arrivals,
+        @rank_of(left),
+        count,
+        range.low,
+        range.high(),
+      )
       @assign(left, count, range.spread(count), report)
+      proof relabeling_is_ordered(
+        settled,
+        self,
+        settled.rank_of(left),
+        count,
+        range.spread(count),
+        range.low,
+        range.high(),
+      )
       return
     }
   }
@@ -51,15 +88,37 @@ simd fn Ring.spread_around(
 
 // Moves the position back past the items whose labels are at least `low`, and counts them.
 inline fn Ring.pass_back(self, edit at: Position, low: u64) -> u64 {
+  spec end = @rank_of(old at)
+  proved require @is_settled() and @can_edit(at) and @ranks.count < 1 << 32
+  claim @can_edit(at) and 0 <= @rank_of(at) == end - result
+  claim @has_labels(@rank_of(at), end, low, max_label)
+  claim @has_labels(@rank_of(at) - 1, @rank_of(at), 0, low - 1)
+
+  proof ranks_differ(self)
   var count: u64 = 0
   loop {
+    invariant @can_edit(at) and @rank_of(at) == end - count
+    invariant @has_labels(@rank_of(at), end, low, max_label)
+
+    spec blocks_left = @chain.places[at.block]
+
+    decreases blocks_left
+
+    proof block_agrees(self, at.block)
+    proof block_agrees(self, (old at).block)
+    spec number = at.block
     block = @blocks[at.block]
     @blocks.prefetch(block.previous)
     while at.index > 0 and @nodes[block.slots[at.index - 1]].label >= low {
+      invariant at.block == number and @can_edit(at) and @rank_of(at) == end - count
+      invariant @has_labels(@rank_of(at), end, low, max_label)
+
+      proof position_agrees(self, at.block, at.index - 1)
       at.index -= 1
       count += 1
     }
 
+    proof if at.index > 0 { position_agrees(self, at.block, at.index - 1) }
     if at.index > 0 or block.previous == rim { return count }
     at = @end_of(block.previous)
   }
@@ -67,15 +126,37 @@ inline fn Ring.pass_back(self, edit at: Position, low: u64) -> u64 {
 
 // Moves the position forward past the items whose labels are at most `high`, and counts them.
 inline fn Ring.pass_forward(self, edit at: Position, high: u64) -> u64 {
+  spec start = @rank_of(old at)
+  proved require @is_settled() and @can_edit(at) and @ranks.count < 1 << 32
+  claim @can_edit(at) and start + result == @rank_of(at) <= @ranks.count
+  claim @has_labels(start, @rank_of(at), 0, high)
+  claim @has_labels(@rank_of(at), @rank_of(at) + 1, high + 1, max_label)
+
+  proof ranks_differ(self)
   var count: u64 = 0
   loop {
+    invariant @can_edit(at) and @rank_of(at) == start + count
+    invariant @has_labels(start, @rank_of(at), 0, high)
+
+    spec blocks_left = @chain.blocks_from(at.block)
+
+    decreases blocks_left
+
+    proof block_agrees(self, at.block)
+    proof block_agrees(self, (old at).block)
+    spec number = at.block
     block = @blocks[at.block]
     @blocks.prefetch(block.next)
     while at.index < block.size and @nodes[block.slots[at.index]].label <= high {
+      invariant at.block == number and @can_edit(at) and @rank_of(at) == start + count
+      invariant @has_labels(start, @rank_of(at), 0, high)
+
+      proof position_agrees(self, at.block, at.index)
       at.index += 1
       count += 1
     }
 
+    proof if at.index < block.size { position_agrees(self, at.block, at.index) }
     if at.index < block.size or block.next == rim { return count }
     at = Position { block: block.next, index: 0 }
   }
@@ -90,11 +171,33 @@ inline fn Ring.assign(
   spacing: Spacing,
   report: fn(Relabeling),
 ) {
+  spec was = old self
+  spec first = was.rank_of(start)
+  proved require @is_settled() and @can_edit(start) and first + count <= @ranks.count
+  proved require spacing.lies_within(count, no_label, max_label)
+  claim @has_only_new_labels(was) and @has_spacing(was, first, count, spacing)
+
+  proof labels_rise(spacing, count, no_label, max_label)
+  proof ranks_differ(was)
   var at = start, done: u64 = 0
   while done < count {
+    invariant @has_only_new_labels(was) and @has_spacing(was, first, done, spacing)
+    invariant done <= count and was.has_position(at)
+    invariant done == count or at.block != rim and was.rank_of(at) == first + done
+
+    spec blocks_left = was.chain.blocks_from(at.block)
+
+    decreases blocks_left
+
+    proof block_agrees(was, at.block)
     block = @blocks[at.block]
     end = min(Int(block.size), at.index + Int(count - done))
-    for slot in block.slots[at.index..end] {
+    for index, slot in block.slots[at.index..end] {
+      invariant @has_only_new_labels(was) and @has_spacing(was, first, done, spacing)
+      invariant first + done == was.rank_of(at) + index
+
+      proof position_agrees(was, at.block, at.index + index)
+      prove spacing.first + done * spacing.step == spacing.label(done)
       edit node = @nodes[slot]
       to = spacing.first + done * spacing.step
       from = replace(edit node.label, to)

@@ -11,6 +11,11 @@ spec data Starts { by_block: List<Int> = [0], leaving: Int = 0 }
 
 spec fn Chain.is_in_ring(self, block: u32) -> Bool { block < @places.size and @places[block] >= 0 }
 
+// The number of blocks from this one to the rim.
+spec fn Chain.blocks_from(self, block: u32) -> Int {
+  if block == rim { 0 } else { @used + 1 - (@places.get(block) else 0) }
+}
+
 // Adds to the start of each block that's after this one.
 spec fn Starts.shifted(self, chain: Chain, block: u32, by: Int) -> Starts {
   opaque
@@ -69,6 +74,12 @@ spec fn Ring.rank_at(self, block: Int, index: Int) -> Int {
 
   is_past_leaving = block == @leaving.block and block != rim and index > @starts.leaving
   @starts.by_block[block] + index - Int(is_past_leaving)
+}
+
+spec fn Ring.rank_of(self, at: Position) -> Int {
+  require @has_sizes(), at.block < @blocks.size
+
+  @rank_at(at.block, at.index)
 }
 
 spec fn Ring.end_rank(self, block: Int) -> Int {
@@ -202,7 +213,7 @@ proof fn adding_is_sound(was: Ring, now: Ring, at: Position, slots: [u32]) {
     now.blocks[at.block].slots[k] == slots[k - at.index]
   }
 
-  require now.ranks == was.ranks.with_slots(was.rank_at(at.block, at.index), slots)
+  require now.ranks == was.ranks.with_slots(was.rank_of(at), slots)
   require now.starts == was.starts.shifted(was.chain, at.block, slots.size)
   require now.nodes.size == was.nodes.size
   require every k in 0..slots.size { now.nodes[slots[k]].block == at.block }
@@ -222,7 +233,7 @@ proof fn taking_is_sound(was: Ring, now: Ring, at: Position, size: Int) {
   require was.is_sound(), was.can_edit(at)
   require now.keeps_blocks(was, at.block), now.leaving == was.leaving, now.nodes == was.nodes
   require now.blocks[at.block].is_narrowed(was.blocks[at.block], at.index, size)
-  require now.ranks == was.ranks.without(was.rank_at(at.block, at.index), size)
+  require now.ranks == was.ranks.without(was.rank_of(at), size)
   require now.starts == was.starts.shifted(was.chain, at.block, -size)
   claim now.is_sound()
 
@@ -234,11 +245,8 @@ proof fn taking_is_sound(was: Ring, now: Ring, at: Position, size: Int) {
 
 proof fn block_has_row(ring: Ring, at: Position, end: Int) {
   require ring.is_sound(), ring.can_edit(at), at.index <= end <= ring.blocks[at.block].size
-  claim ring.rank_at(at.block, at.index) >= 0
-  claim ring.ranks.has_row(
-    ring.rank_at(at.block, at.index),
-    ring.blocks[at.block].slots[at.index..end],
-  )
+  claim ring.rank_of(at) >= 0
+  claim ring.ranks.has_row(ring.rank_of(at), ring.blocks[at.block].slots[at.index..end])
 }
 
 proof fn ranks_differ(ring: Ring) {
@@ -299,6 +307,14 @@ spec fn Ring.keeps_slots(self, was: Ring, except: u32) -> Bool {
     }
 }
 
+spec fn Ring.has_blocks_of(self, was: Ring) -> Bool {
+  @blocks == was.blocks
+    and @vacant_block == was.vacant_block
+    and @leaving == was.leaving
+    and @chain == was.chain
+    and @starts == was.starts
+}
+
 spec fn Ring.keeps_order(self, was: Ring) -> Bool { @ranks == was.ranks and @keeps_nodes(was) }
 
 // Whether the position has the slot of this rank, or the leaving slot that's just before that one,
@@ -310,7 +326,7 @@ spec fn Ring.has_slot_or_rim(self, at: Position, rank: Int) -> Bool {
     } else {
       is_leaving = at.block == @leaving.block and at.index == @starts.leaving
       at.index < @blocks[at.block].size
-        and 0 <= rank == @rank_at(at.block, at.index)
+        and 0 <= rank == @rank_of(at)
         and @is_leaving(at) == is_leaving
         and (is_leaving or rank < @ranks.count and @has_at(rank, @slot_at(at)))
     }
@@ -346,7 +362,7 @@ spec fn Ring.has_made_room(self, was: Ring, from: Position, count: Int, to: Posi
     and @leaving == was.leaving
     and @can_edit(to)
     and @blocks[to.block].size + count <= capacity
-    and @rank_at(to.block, to.index) == was.rank_at(from.block, from.index)
+    and @rank_of(to) == was.rank_of(from)
 }
 
 // Puts a vacant block, or one more block, just after `previous`.
@@ -578,6 +594,22 @@ proof fn finishing_removal_is_sound(was: Ring, now: Ring) {
   claim now.is_filled_except(block)
 
   links_are_kept(was, now, block)
+  prove now.starts_agree()
+  prove now.blocks_agree()
+  prove now.nodes_agree()
+}
+
+// The rules only read a node's block, and only if its slot is in the order.
+proof fn editing_nodes_is_sound(was: Ring, now: Ring) {
+  require was.is_tidy(), now.has_blocks_of(was), was.nodes.size <= now.nodes.size <= 1 << 32
+  require now.ranks.count == was.ranks.count, now.ranks.by_slot.size == now.nodes.size
+  require every slot in 0..now.nodes.size {
+    rank = was.ranks.by_slot.get(slot) else -1
+    now.ranks.by_slot[slot] == rank and (rank < 0 or now.nodes[slot].block == was.nodes[slot].block)
+  }
+
+  claim now.is_tidy()
+
   prove now.starts_agree()
   prove now.blocks_agree()
   prove now.nodes_agree()

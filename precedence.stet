@@ -5,10 +5,12 @@
 
 pub module
 
-part labels, layout, ranks, ring
+part labels, layout, ordering, promises, ranks, ring
 
 import ./block { Block, Fill, capacity }
-import ./spacing { Count, Gap, Heading, Spacing, Streak, max_label, position_bits, sparse_range }
+import ./spacing {
+  Count, Gap, Heading, Spacing, Streak, labels_rise, max_label, position_bits, sparse_range,
+}
 
 // Of two items in one list, the one with the lower current label comes first. u64(label) is the
 // word itself, which sorts the same way.
@@ -85,30 +87,83 @@ pub type OrderedList {
   last_slot: u32 = u32.max_value(),  // Only tests lower this, since a full list takes 100 GB.
   pub readonly size: Size = 0,
   trend: Trend = Trend {},
+  vacancies: ProofOnly<List<u32>> = proof_only([]),
+}
+  claim @ring.is_tidy() and @ring.is_ordered() and @size == @ring.ranks.count
+  claim vacancies_agree(@ring, @vacant, @vacancies)
+  claim @size + @vacancies.size < @ring.nodes.size <= @last_slot + 1
+  claim every node in @ring.nodes { node.label == no_label or node.generation < last_generation }
+  // A removed item stays removed.
+  claim every pub method {
+    every item: Item {
+      if (old self).has_expired(item) { @has_expired(item) and @index_of(item) == -1 }
+    }
+  }
+
+pub fn OrderedList.new() -> OrderedList {
+  claim result.size == 0 and result.slots_left() == (1 << 32) - 1
+  claim every item: Item { result.index_of(item) == -1 }
+
+  OrderedList {}
 }
 
-pub fn OrderedList.new() -> OrderedList { OrderedList {} }
-
 pub fn OrderedList.has(self, item: Item) -> Bool {
+  claim result == (@index_of(item) >= 0) and -1 <= @index_of(item) < @size
+
+  proof ranks_differ(@ring)
+  proof if item.slot < @ring.nodes.size { labels_agree(@ring, item.slot, item.slot) }
   @ring.nodes.get(item.slot) is some(node)
     and node.generation == item.generation
     and node.label != no_label
 }
 
 // Returns the item's current label. It stays current until a change to it is reported.
-pub fn OrderedList.label(self, item: Item) -> Label fails Refusal { Label(@node(item).label) }
+pub fn OrderedList.label(self, item: Item) -> Label fails Refusal {
+  claim if @has(item) {
+    succeeds and 0 < u64(result) == @word_of(item)
+  } else {
+    fails :unknown_item
+  }
+
+  Label(@node(item).label)
+}
 
 // Whether a comes earlier in the list than b. An item doesn't precede itself.
-pub fn OrderedList.precedes(self, a: Item, b: Item) -> Bool fails Refusal { @label(a) < @label(b) }
+pub fn OrderedList.precedes(self, a: Item, b: Item) -> Bool fails Refusal {
+  claim if @has(a) and @has(b) {
+    succeeds and result == (@index_of(a) < @index_of(b)) and result == (@word_of(a) < @word_of(b))
+  } else {
+    fails :unknown_item
+  }
 
-pub fn OrderedList.first(self) -> Item? { @ring.item_ahead(@ring.front()) }
-pub fn OrderedList.last(self) -> Item? { @ring.item_behind(@ring.back()) }
+  proof if @has(a) and @has(b) { labels_agree(@ring, a.slot, b.slot) }
+  @label(a) < @label(b)
+}
+
+pub fn OrderedList.first(self) -> Item? {
+  claim @is_at(result, 0)
+
+  @ring.item_ahead(@ring.front())
+}
+
+pub fn OrderedList.last(self) -> Item? {
+  claim @is_at(result, @size - 1)
+
+  @ring.item_behind(@ring.back())
+}
 
 // Returns the item that follows this one, or none if this is the last.
 pub inline fn OrderedList.next(self, item: Item) -> Item? fails Refusal {
+  claim if @has(item) {
+    succeeds and @is_at(result, @index_of(item) + 1)
+  } else {
+    fails :unknown_item
+  }
+
   at = @locate(item)
   @prefetch_items(at.block, at.index + 2, @ring.blocks[at.block].next)
   if at.block != @ring.leaving.block and at.index + 1 < @ring.blocks[at.block].size {
+    proof position_agrees(@ring, at.block, at.index + 1)
     return @ring.item_in(@ring.slot_at(at.plus(1)))
   }
 
@@ -117,6 +172,12 @@ pub inline fn OrderedList.next(self, item: Item) -> Item? fails Refusal {
 
 // Returns the item that's just before this one, or none if this is the first.
 pub inline fn OrderedList.previous(self, item: Item) -> Item? fails Refusal {
+  claim if @has(item) {
+    succeeds and @is_at(result, @index_of(item) - 1)
+  } else {
+    fails :unknown_item
+  }
+
   at = @locate(item)
   @prefetch_items(at.block, at.index - 1 - lookahead, @ring.blocks[at.block].previous)
   @ring.item_behind(at)
@@ -124,6 +185,7 @@ pub inline fn OrderedList.previous(self, item: Item) -> Item? fails Refusal {
 
 // Goes through the items in order, as in "for item in list.items()".
 pub fn OrderedList.items(self) -> Items {
+  proof leaving_agrees(@ring)
   Leaving { block, slot } = @ring.leaving
   skipped = Position { block, index: @ring.blocks[block].index_of(slot) }
   Items { list: self, slots: [], at: 0, rest: @ring.front(), skipped }
@@ -160,23 +222,59 @@ pub Items is Iterator {
 // label to change, so it isn't reported.
 pub simd fn OrderedList.insert(edit self, place: Place, report: fn(Relabeling)) -> Item
     fails Refusal {
+  spec was = old self
+  spec index = was.index_at(place)
+
+  claim if index < 0 {
+    fails :unknown_item
+  } else if was.slots_left() == 0 {
+    fails :full
+  } else {
+    succeeds
+  }
+
+  claim if fails { @is_unchanged(was) }
+
+  // The item is a new one, and goes where it was put. The others keep their order.
+  claim if succeeds {
+    @size == was.size + 1 and @slots_left() == was.slots_left() - 1
+  }
+
+  claim if succeeds {
+    was.index_of(result) == -1 and not was.has_expired(result) and @index_of(result) == index
+  }
+
+  claim if succeeds {
+    every item: Item {
+      item == result or @index_of(item) == rank_with(was.index_of(item), index, 1)
+    }
+  }
+
   var at = @position_at(place)
   if @ring.is_near_removal(at.block) {
-    @ring.finish_removal()
+    @finish_removal()
     at = @position_at(place)
   }
 
   neighbors = @ring.neighbors_at(at)
   slot = @new_slot()
+  spec before = self
   @size += 1
   @ring.add_slot(at, slot)
+  proof insertion_keeps_ordering(before.ring, @ring, index, slot)
+  proof neighbors_leave_gap(@ring, index, 1, neighbors)
+  spec placed = @ring
 
   run = Run { first: slot, last: slot }
   @trend.note(run, neighbors)
-  if @ring.gap_between(neighbors).fit(1, @trend.streak) is some(spacing) {
+  gap = @ring.gap_between(neighbors)
+  if gap.fit(1, @trend.streak) is some(spacing) {
     @ring.nodes[slot].label = spacing.first
+    proof ranks_differ(placed)
+    prove spacing.first == spacing.label(0)
+    proof relabeling_is_ordered(placed, @ring, index, 1, spacing, gap.below, gap.top)
   } else {
-    @ring.spread_around(run, 1, @ring.nodes[neighbors.previous].label, report)
+    @ring.spread_around(run, 1, neighbors.previous, report)
   }
 
   @ring.item_in(slot)
@@ -184,13 +282,33 @@ pub simd fn OrderedList.insert(edit self, place: Place, report: fn(Relabeling)) 
 
 // Removes an item. No other item's label changes.
 pub fn OrderedList.remove(edit self, item: Item) fails Refusal {
+  spec was = old self
+  spec index = was.index_of(item)
+  spec is_retired = item.generation == u32.max_value() - 1
+
+  claim if index < 0 { fails :unknown_item and self == was } else { succeeds }
+  claim if succeeds { @has_expired(item) and @size == was.size - 1 }
+  claim if succeeds { @slots_left() == was.slots_left() + Int(not is_retired) }
+  claim if succeeds {
+    every other: Item {
+      @index_of(other) == rank_without(was.index_of(other), index, 1)
+        and (other == item or @word_of(other) == was.word_of(other))
+    }
+  }
+
   if not @has(item) { fail :unknown_item }
+  proof ranks_differ(@ring)
   @ring.start_removal(item.slot)
   @size -= 1
+  spec unranked = @ring
 
   generation = item.generation + 1
   @ring.nodes[item.slot] = Node { block: @vacant, generation }
-  if generation < last_generation { @vacant = item.slot }
+  proof editing_nodes_is_sound(unranked, @ring)
+  if generation < last_generation {
+    @vacant = item.slot
+    @vacancies = proof_only(@vacancies + [item.slot])
+  }
 }
 
 // Moves the items from first to last, including both, and keeps them in their order. It calls
@@ -203,10 +321,30 @@ pub simd fn OrderedList.move_run(
   place: Place,
   report: fn(Relabeling),
 ) fails Refusal {
+  spec was = old self
+  spec start = was.index_of(first)
+  spec count = was.index_of(last) + 1 - start
+  spec index = was.index_at(place)
+
+  claim if was.refusal_to_move(first, last, place) is some(reason) {
+    fails reason
+  } else {
+    succeeds
+  }
+
+  claim if fails or index == start or index == start + count { @is_unchanged(was) }
+  claim if succeeds {
+    @has_moved(was, start, count, start_after_move(start, count, index))
+  }
+
   (low, high) = (@node(first).label, @node(last).label)
-  @ring.finish_removal()  // A caller can't see this, so it needn't wait for the checks.
+  @finish_removal()  // A caller can't see this, so it needn't wait for the checks.
   at = @position_at(place)
   neighbors = @ring.neighbors_at(at)
+  proof labels_agree(@ring, last.slot, first.slot)
+  proof labels_agree(@ring, neighbors.previous, first.slot)
+  proof labels_agree(@ring, neighbors.previous, last.slot)
+  proof ranks_differ(@ring)
   if high < low { fail :backward_run }
   if low <= @ring.nodes[neighbors.previous].label < high { fail :place_inside_run }
   if neighbors.next == first.slot or neighbors.previous == last.slot { return }
@@ -214,17 +352,33 @@ pub simd fn OrderedList.move_run(
   @ring.nodes.prefetch(neighbors.next)
   @ring.blocks.prefetch(@ring.blocks[at.block].next)  // A split will need it.
   run = Run { first: first.slot, last: last.slot }
-  count = @ring.move_slots(run, neighbors.previous)
+  spec before = self
+  spec to = start_after_move(start, count, index)
+  moved = @ring.move_slots(run, neighbors.previous)
+  proof move_keeps_ordering(before.ring, @ring, start, count, to)
+  proof neighbors_leave_gap(@ring, to, count, neighbors)
+  spec placed = @ring
+
   @trend.note(run, neighbors)
-  if @ring.gap_between(neighbors).fit(count, @trend.streak) is some(spacing) {
-    @ring.assign(@ring.position_of(run.first), count, spacing, report)
+  gap = @ring.gap_between(neighbors)
+  if gap.fit(moved, @trend.streak) is some(spacing) {
+    @ring.assign(@ring.position_of(run.first), moved, spacing, report)
+    proof relabeling_is_ordered(placed, @ring, to, count, spacing, gap.below, gap.top)
   } else {
-    @ring.spread_around(run, count, @ring.nodes[neighbors.previous].label, report)
+    @ring.spread_around(run, moved, neighbors.previous, report)
   }
 }
 
 // Moves one item, as move_run does.
 pub fn OrderedList.move(edit self, item: Item, place: Place, report: fn(Relabeling)) fails Refusal {
+  spec was = old self
+  spec start = was.index_of(item)
+  spec index = was.index_at(place)
+
+  claim if start < 0 or index < 0 { fails :unknown_item } else { succeeds }
+  claim if fails or index == start or index == start + 1 { @is_unchanged(was) }
+  claim if succeeds { @has_moved(was, start, 1, start_after_move(start, 1, index)) }
+
   @move_run(item, item, place, report)
 }
 
@@ -246,7 +400,19 @@ inline fn OrderedList.prefetch_items(self, block: u32, start: Int, beyond: u32) 
   @ring.blocks.prefetch(beyond)
 }
 
+inline fn OrderedList.finish_removal(edit self) {
+  claim @is_unchanged(old self) and @ring.is_settled()
+
+  @ring.finish_removal()
+  proof same_order_keeps_ordering((old self).ring, @ring, 0, 0)
+}
+
 inline fn OrderedList.position_at(self, place: Place) -> Position {
+  claim if @index_at(place) < 0 { fails Refusal.unknown_item } else { succeeds }
+  claim if succeeds {
+    @ring.has_place(result) and @ring.rank_of(result) == @index_at(place)
+  }
+
   match place {
     :first => @ring.front()
     :last => @ring.back()
@@ -255,10 +421,21 @@ inline fn OrderedList.position_at(self, place: Place) -> Position {
   }
 }
 
+// Returns a slot that's neither vacant nor in the order.
 inline fn OrderedList.new_slot(edit self) -> u32 {
-  if @vacant != ends { return replace(edit @vacant, @ring.nodes[@vacant].block) }
+  spec was = old self
+  claim if was.slots_left() == 0 { fails Refusal.full and self == was } else { succeeds }
+  claim if succeeds { @has_taken(was, result) }
+
+  if @vacant != ends {
+    @vacancies = proof_only(@vacancies[..@vacancies.size - 1])
+    return replace(edit @vacant, @ring.nodes[@vacant].block)
+  }
+
   if @ring.nodes.size > @last_slot { fail Refusal.full }
   slot = u32(@ring.nodes.size)
   @ring.nodes.push(Node {})
+  @ring.ranks = proof_only(Ranks { by_slot: @ring.ranks.by_slot + [-1], count: @size })
+  proof editing_nodes_is_sound(was.ring, @ring)
   slot
 }

@@ -46,7 +46,7 @@ fn Position.plus(self, steps: Int) -> Position { Position { block: @block, index
 
 fn Ring.front(self) -> Position {
   proved require @is_sound()
-  claim @has_place(result) and @rank_at(result.block, result.index) == 0 and result.index == 0
+  claim @has_place(result) and @rank_of(result) == 0 and result.index == 0
 
   proof block_agrees(self, rim)
   Position { block: @blocks[rim].next, index: 0 }
@@ -54,7 +54,7 @@ fn Ring.front(self) -> Position {
 
 fn Ring.back(self) -> Position {
   proved require @is_sound()
-  claim @has_place(result) and @rank_at(result.block, result.index) == @ranks.count
+  claim @has_place(result) and @rank_of(result) == @ranks.count
 
   proof block_agrees(self, rim)
   @end_of(@blocks[rim].previous)
@@ -66,7 +66,7 @@ inline fn Ring.position_of(self, slot: u32) -> Position {
   proved require @is_sound() and @rank(slot) >= 0
   claim @has_position(result) and result.block != rim and result.block == @nodes[slot].block
   claim result.index == @index_of(slot) and result.index < @blocks[result.block].size
-  claim @rank_at(result.block, result.index) == @rank(slot)
+  claim @rank_of(result) == @rank(slot)
   claim @rank_at(result.block, result.index + 1) == @rank(slot) + 1
 
   proof slot_agrees(self, slot)
@@ -81,7 +81,7 @@ fn Ring.item_in(self, slot: u32) -> Item { Item { slot, generation: @nodes[slot]
 // Returns the position of the first slot past this place, which is in the rim if there's none.
 inline fn Ring.ahead(self, at: Position) -> Position {
   proved require @is_tidy() and @has_place(at)
-  claim @has_slot_or_rim(result, @rank_at(at.block, at.index))
+  claim @has_slot_or_rim(result, @rank_of(at))
   claim result == at or result.block == @blocks[at.block].next and result.index == 0
   claim result == at or result.block != at.block
 
@@ -95,7 +95,7 @@ inline fn Ring.ahead(self, at: Position) -> Position {
 // Returns the position of the last slot before this place, which is in the rim if there's none.
 inline fn Ring.behind(self, at: Position) -> Position {
   proved require @is_tidy() and @has_place(at)
-  claim @has_slot_or_rim(result, @rank_at(at.block, at.index) - Int(not @is_leaving(result)))
+  claim @has_slot_or_rim(result, @rank_of(at) - Int(not @is_leaving(result)))
   claim if at.index > 0 {
     result == at.plus(-1)
   } else {
@@ -114,7 +114,7 @@ inline fn Ring.behind(self, at: Position) -> Position {
 
 inline fn Ring.item_ahead(self, place: Position) -> Item? {
   proved require @is_tidy() and @has_place(place)
-  claim @has_item_at(@rank_at(place.block, place.index), result)
+  claim @has_item_at(@rank_of(place), result)
 
   at = @ahead(place)
   if @is_leaving(at) { @item_at(@ahead(at.plus(1))) } else { @item_at(at) }
@@ -122,7 +122,7 @@ inline fn Ring.item_ahead(self, place: Position) -> Item? {
 
 inline fn Ring.item_behind(self, place: Position) -> Item? {
   proved require @is_tidy() and @has_place(place)
-  claim @has_item_at(@rank_at(place.block, place.index) - 1, result)
+  claim @has_item_at(@rank_of(place) - 1, result)
 
   at = @behind(place)
   if @is_leaving(at) { @item_at(@behind(at)) } else { @item_at(at) }
@@ -134,7 +134,7 @@ inline fn Ring.item_at(self, at: Position) -> Item? {
 
 inline fn Ring.neighbors_at(self, at: Position) -> Neighbors {
   proved require @is_tidy() and @has_place(at) and @is_clear_of_removal(at.block)
-  spec rank = @rank_at(at.block, at.index)
+  spec rank = @rank_of(at)
   claim 0 <= rank <= @ranks.count
   claim @has_at(rank - 1, result.previous) and @has_at(rank, result.next)
 
@@ -147,13 +147,13 @@ inline fn Ring.add_slot(edit self, place: Position, slot: u32) {
   proved require @ranks.can_take([slot]) and @ranks.count < 1 << 32
   spec was = old self
   claim @is_tidy() and @keeps_nodes(was)
-  claim @ranks == was.ranks.with_slots(was.rank_at(place.block, place.index), [slot])
+  claim @ranks == was.ranks.with_slots(was.rank_of(place), [slot])
 
   at = @make_room(place, 1)
   spec roomy = self
   @blocks[at.block].insert(at.index, slot)
   @nodes[slot].block = at.block
-  @ranks = proof_only(roomy.ranks.with_slots(roomy.rank_at(at.block, at.index), [slot]))
+  @ranks = proof_only(roomy.ranks.with_slots(roomy.rank_of(at), [slot]))
   @starts = proof_only(roomy.starts.shifted(roomy.chain, at.block, 1))
   proof adding_is_sound(roomy, self, at, [slot])
 }
@@ -273,10 +273,10 @@ inline fn Ring.add_slots(edit self, at: Position, slots: [u32]) {
   spec was = old self
   claim @is_sound() and @keeps_nodes(was) and @keeps_blocks(was, at.block)
   claim @blocks[at.block].size == was.blocks[at.block].size + slots.size and @leaving == was.leaving
-  claim @ranks == was.ranks.with_slots(was.rank_at(at.block, at.index), slots)
+  claim @ranks == was.ranks.with_slots(was.rank_of(at), slots)
   claim @starts == was.starts.shifted(was.chain, at.block, slots.size)
 
-  @ranks = proof_only(@ranks.with_slots(@rank_at(at.block, at.index), slots))
+  @ranks = proof_only(@ranks.with_slots(@rank_of(at), slots))
   @starts = proof_only(@starts.shifted(@chain, at.block, slots.size))
   @blocks[at.block].insert_all(at.index, slots)
   for done, slot in slots {
@@ -297,7 +297,7 @@ inline fn Ring.add_slots(edit self, at: Position, slots: [u32]) {
 inline fn Ring.take_slots(edit self, at: Position, end: Fill) {
   proved require @is_sound() and @can_edit(at) and at.index <= end <= @blocks[at.block].size
   spec was = old self
-  spec start = was.rank_at(at.block, at.index)
+  spec start = was.rank_of(at)
   spec size = end - at.index
   claim @is_sound() and @nodes == was.nodes and @keeps_blocks(was, at.block)
   claim @blocks[at.block].size == was.blocks[at.block].size - size and @leaving == was.leaving
@@ -306,7 +306,7 @@ inline fn Ring.take_slots(edit self, at: Position, end: Fill) {
   claim start >= 0 and was.ranks.has_row(start, was.blocks[at.block].slots[at.index..end])
 
   proof block_has_row(self, at, end)
-  @ranks = proof_only(@ranks.without(@rank_at(at.block, at.index), end - at.index))
+  @ranks = proof_only(@ranks.without(@rank_of(at), end - at.index))
   @starts = proof_only(@starts.shifted(@chain, at.block, at.index - end))
   @blocks[at.block].remove_range(at.index, end)
   proof taking_is_sound(old self, self, at, end - at.index)

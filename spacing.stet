@@ -14,9 +14,23 @@ pub type Count = u64 where 1 <= it < 1 << 32
 // Labels for a row of items: first, first + step, first + 2 * step, and so on.
 pub data Spacing { first: u64, step: u64 }
 
+pub spec fn Spacing.label(self, index: Int) -> Int {
+  opaque
+
+  @first + index * @step
+}
+
 // Whether the labels for count items rise, and all lie above `below` and no higher than `top`.
 pub spec fn Spacing.lies_within(self, count: Int, below: Int, top: Int) -> Bool {
   @step >= 1 and below < @first and @first + (count - 1) * @step <= top
+}
+
+pub proof fn labels_rise(spacing: Spacing, count: Int, below: Int, top: Int) {
+  require spacing.lies_within(count, below, top)
+  claim every index in 0..count { below < spacing.label(index) <= top }
+  claim every later in 0..count {
+    every index in 0..later { spacing.label(index) < spacing.label(later) }
+  }
 }
 
 // The free labels between two neighbors, which are those above `below`, up to and including `top`.

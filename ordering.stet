@@ -1,0 +1,155 @@
+// The rules that tie the labels to the ranks. None of this is compiled.
+
+part of precedence
+
+// Whether the labels rise with the ranks, leaving out the `count` slots at `start`, and only the
+// slots in the order have one.
+spec fn Ring.is_ordered_except(self, start: Int, count: Int) -> Bool {
+  opaque
+
+  ranks = @ranks.by_slot
+  ranks.size == @nodes.size
+    and (every slot in 0..@nodes.size {
+      start <= ranks[slot] < start + count or (ranks[slot] >= 0) == (@nodes[slot].label != no_label)
+    })
+    and every a in 0..@nodes.size {
+      every b in 0..@nodes.size {
+        start <= ranks[a] < start + count
+          or start <= ranks[b] < start + count
+          or not 0 <= ranks[a] < ranks[b]
+          or @nodes[a].label < @nodes[b].label
+      }
+    }
+}
+
+spec fn Ring.is_ordered(self) -> Bool { @is_ordered_except(0, 0) }
+
+// Whether each slot whose rank is in start..end has a label from `low` to `high`.
+spec fn Ring.has_labels(self, start: Int, end: Int, low: Int, high: Int) -> Bool {
+  @ranks.by_slot.size == @nodes.size and every slot in 0..@nodes.size {
+    if max(start, 0) <= @ranks.by_slot[slot] < end { low <= @nodes[slot].label <= high }
+  }
+}
+
+// Whether the `count` slots at `start` could have any labels above `below`, up to `top`.
+spec fn Ring.has_gap(self, start: Int, count: Int, below: Int, top: Int) -> Bool {
+  @has_labels(0, start, 0, below) and @has_labels(start + count, @ranks.count, top + 1, max_label)
+}
+
+spec fn Ring.has_only_new_labels(self, was: Ring) -> Bool {
+  @has_blocks_of(was)
+    and @ranks == was.ranks
+    and @nodes.size == was.nodes.size
+    and every slot in 0..@nodes.size {
+      @nodes[slot].generation == was.nodes[slot].generation
+        and @nodes[slot].block == was.nodes[slot].block
+    }
+}
+
+// Whether the `count` slots at `start` have the spacing's labels, and the others have kept theirs.
+spec fn Ring.has_spacing(self, was: Ring, start: Int, count: Int, spacing: Spacing) -> Bool {
+  @nodes.size == was.nodes.size == was.ranks.by_slot.size and every slot in 0..@nodes.size {
+    index = was.ranks.by_slot[slot] - start
+    @nodes[slot].label
+      == if 0 <= index < count { spacing.label(index) } else { Int(was.nodes[slot].label) }
+  }
+}
+
+// Whether a caller would find only the labels changed.
+spec fn Ring.is_relabeling_of(self, was: Ring) -> Bool {
+  @is_tidy()
+    and @ranks == was.ranks
+    and @nodes.size == was.nodes.size
+    and every slot in 0..@nodes.size {
+      @nodes[slot].generation == was.nodes[slot].generation
+        and (@ranks.by_slot[slot] >= 0 or @nodes[slot].block == was.nodes[slot].block)
+    }
+}
+
+proof fn relabeling_is_ordered(
+  was: Ring,
+  now: Ring,
+  start: Int,
+  count: Int,
+  spacing: Spacing,
+  below: Int,
+  top: Int,
+) {
+  require was.is_tidy(), start >= 0, below >= 0, was.is_ordered_except(start, count)
+  require was.has_gap(start, count, below, top), spacing.lies_within(count, below, top)
+  require now.has_only_new_labels(was), now.has_spacing(was, start, count, spacing)
+  claim now.is_relabeling_of(was) and now.is_ordered()
+
+  editing_nodes_is_sound(was, now)
+  labels_rise(spacing, count, below, top)
+  ranks_differ(was)
+}
+
+// If the slots just outside a row are outside a range of labels, then so are those beyond them.
+proof fn outsiders_are_outside(
+  ring: Ring,
+  start: Int,
+  count: Int,
+  row_start: Int,
+  row_count: Int,
+  below: Int,
+  top: Int,
+) {
+  spec end = row_start + row_count
+
+  require ring.is_tidy(), ring.is_ordered_except(start, count)
+  require 0 <= row_start <= start, count >= 0, start + count <= end <= ring.ranks.count
+  require ring.has_labels(row_start - 1, row_start, 0, below)
+  require ring.has_labels(end, end + 1, top + 1, max_label)
+
+  claim ring.is_ordered_except(row_start, row_count)
+    and ring.has_gap(row_start, row_count, below, top)
+
+  ranks_differ(ring)
+  block_agrees(ring, rim)
+  if row_start > 0 { rank_has_slot(ring, row_start - 1, rim) }
+  if end < ring.ranks.count { rank_has_slot(ring, end, rim) }
+}
+
+// The neighbors of the slots that have arrived leave a gap that no other slot's label is in.
+proof fn neighbors_leave_gap(ring: Ring, start: Int, count: Int, neighbors: Neighbors) {
+  require ring.is_tidy(), ring.is_ordered_except(start, count)
+  require start >= 0, count >= 1, start + count <= ring.ranks.count
+  require ring.has_at(start - 1, neighbors.previous), ring.has_at(start + count, neighbors.next)
+
+  spec below = ring.nodes[neighbors.previous].label
+  spec top = if neighbors.next == ends { max_label } else { ring.nodes[neighbors.next].label - 1 }
+  claim below <= top and ring.has_gap(start, count, below, top)
+
+  ranks_differ(ring)
+}
+
+proof fn insertion_keeps_ordering(was: Ring, now: Ring, start: Int, slot: u32) {
+  require was.is_ordered(), start >= 0, was.ranks.can_take([slot])
+  require now.keeps_nodes(was), now.ranks == was.ranks.with_slots(start, [slot])
+  claim now.is_ordered_except(start, 1)
+    and now.rank(slot) == start
+    and now.nodes[slot].label == no_label
+  claim every other in 0..now.nodes.size {
+    other == slot or now.ranks.by_slot[other] == rank_with(was.ranks.by_slot[other], start, 1)
+  }
+}
+
+proof fn move_keeps_ordering(was: Ring, now: Ring, start: Int, count: Int, to: Int) {
+  require was.is_ordered(), start >= 0, count >= 0, to >= 0
+  require now.keeps_nodes(was), now.ranks == was.ranks.moved(start, count, to)
+  claim now.is_ordered_except(to, count)
+}
+
+proof fn same_order_keeps_ordering(was: Ring, now: Ring, start: Int, count: Int) {
+  require was.is_ordered_except(start, count), now.keeps_order(was)
+  claim now.is_ordered_except(start, count)
+}
+
+proof fn labels_agree(ring: Ring, a: u32, b: u32) {
+  require ring.is_sound(), ring.is_ordered(), a < ring.nodes.size, b < ring.nodes.size
+  claim (ring.rank(a) >= 0) == (ring.nodes[a].label != no_label)
+  claim (ring.rank(a) < ring.rank(b)) == (ring.nodes[a].label < ring.nodes[b].label)
+
+  ranks_differ(ring)
+}
