@@ -37,7 +37,7 @@ simd fn Ring.spread_around(
   proved require @is_tidy() and @ranks.count < 1 << 32 and @has_at(start - 1, previous)
   proved require start >= 0 and @rank(run.last) == start + arrivals - 1
   proved require @is_ordered_except(start, arrivals)
-  claim @is_relabeling_of(was) and @is_ordered()
+  claim @is_relabeling_of(was) and @is_ordered() and @has_reported(was)
 
   @finish_removal()
   spec settled = self
@@ -176,12 +176,14 @@ inline fn Ring.assign(
   proved require @is_settled() and @can_edit(start) and first + count <= @ranks.count
   proved require spacing.lies_within(count, no_label, max_label)
   claim @has_only_new_labels(was) and @has_spacing(was, first, count, spacing)
+  claim @has_reported(was)
 
   proof labels_rise(spacing, count, no_label, max_label)
   proof ranks_differ(was)
   var at = start, done: u64 = 0
   while done < count {
     invariant @has_only_new_labels(was) and @has_spacing(was, first, done, spacing)
+    invariant @has_reported(was)
     invariant done <= count and was.has_position(at)
     invariant done == count or at.block != rim and was.rank_of(at) == first + done
 
@@ -194,21 +196,34 @@ inline fn Ring.assign(
     end = min(Int(block.size), at.index + Int(count - done))
     for index, slot in block.slots[at.index..end] {
       invariant @has_only_new_labels(was) and @has_spacing(was, first, done, spacing)
+      invariant @has_reported(was)
       invariant first + done == was.rank_of(at) + index
 
       proof position_agrees(was, at.block, at.index + index)
       prove spacing.first + done * spacing.step == spacing.label(done)
+      spec before = self
       edit node = @nodes[slot]
       to = spacing.first + done * spacing.step
       from = replace(edit node.label, to)
       if from != to and from != no_label {
         item = Item { slot, generation: node.generation }
-        report(Relabeling { item, from: Label(from), to: Label(to) })
+        announce(Relabeling { item, from: Label(from), to: Label(to) }, report, edit @reports)
       }
 
+      proof label_is_reported(was, before, self, slot)
       done += 1
     }
 
     at = Position { block: block.next, index: 0 }
   }
+}
+
+// A claim can't name the calls of a callback. So they're all made here, and listed for the proofs.
+inline fn announce(
+  change: Relabeling,
+  report: fn(Relabeling),
+  edit reports: ProofOnly<List<Relabeling>>,
+) {
+  report(change)
+  reports = proof_only(reports + [change])
 }

@@ -182,13 +182,16 @@ spec fn Ring.can_edit(self, at: Position) -> Bool {
   @has_position(at) and at.block != rim and at.block != @leaving.block
 }
 
-// Whether the nodes are as they were, apart from the blocks of those that are in the order.
+// Whether the nodes are as they were, apart from the blocks of those that are in the order, and
+// nothing has been reported.
 spec fn Ring.keeps_nodes(self, was: Ring) -> Bool {
-  @nodes.size == was.nodes.size == @ranks.by_slot.size and every slot in 0..@nodes.size {
-    @nodes[slot].label == was.nodes[slot].label
-      and @nodes[slot].generation == was.nodes[slot].generation
-      and (@ranks.by_slot[slot] >= 0 or @nodes[slot].block == was.nodes[slot].block)
-  }
+  @nodes.size == was.nodes.size == @ranks.by_slot.size
+    and @reports == was.reports
+    and every slot in 0..@nodes.size {
+      @nodes[slot].label == was.nodes[slot].label
+        and @nodes[slot].generation == was.nodes[slot].generation
+        and (@ranks.by_slot[slot] >= 0 or @nodes[slot].block == was.nodes[slot].block)
+    }
 }
 
 // Whether the other blocks are as they were, and this one is in the same place.

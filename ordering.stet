@@ -66,6 +66,59 @@ spec fn Ring.is_relabeling_of(self, was: Ring) -> Bool {
     }
 }
 
+// The report that's due for the slot, if it had a label and now has another.
+spec fn Ring.change_in(self, was: Ring, slot: Int) -> Relabeling? {
+  if not 0 <= slot < min(@nodes.size, was.nodes.size) or slot >= 1 << 32 { return none }
+  (from, to) = (was.nodes[slot].label, @nodes[slot].label)
+  if from == no_label or from == to { return none }
+  item = Item { slot: u32(slot), generation: was.nodes[slot].generation }
+  Relabeling { item, from: Label(from), to: Label(to) }
+}
+
+// Whether the reports that have been made since `was` are those that are due, once each.
+spec fn Ring.has_reported(self, was: Ring) -> Bool {
+  opaque
+
+  start = was.reports.size
+  start <= @reports.size
+    and (every k in start..@reports.size { @change_in(was, @reports[k].item.slot) == @reports[k] })
+    and (every k in start..@reports.size {
+      every j in start..k { @reports[j].item.slot != @reports[k].item.slot }
+    })
+    and every slot in 0..was.nodes.size {
+      @change_in(was, slot) is none
+        or any k in start..@reports.size { @reports[k].item.slot == slot }
+    }
+}
+
+// Changing a label for the first time since `was`, and making its report, keeps the reports right.
+proof fn label_is_reported(was: Ring, before: Ring, now: Ring, slot: u32) {
+  require before.has_reported(was),
+    slot < was.nodes.size == before.nodes.size,
+    now.nodes.size == was.nodes.size
+  require before.nodes[slot].label == was.nodes[slot].label
+  require every other in 0..was.nodes.size {
+    other == slot or now.nodes[other].label == before.nodes[other].label
+  }
+
+  require now.reports
+    == if now.change_in(was, slot) is some(change) {
+      before.reports + [change]
+    } else {
+      before.reports
+    }
+
+  claim now.has_reported(was)
+
+  prove every other in 0..was.nodes.size {
+    other == slot or now.change_in(was, other) == before.change_in(was, other)
+  }
+
+  if now.change_in(was, slot) is not none {
+    prove now.reports[before.reports.size].item.slot == slot
+  }
+}
+
 proof fn relabeling_is_ordered(
   was: Ring,
   now: Ring,

@@ -250,6 +250,8 @@ pub simd fn OrderedList.insert(edit self, place: Place, report: fn(Relabeling)) 
     }
   }
 
+  claim @has_reported(was)
+
   var at = @position_at(place)
   if @ring.is_near_removal(at.block) {
     @finish_removal()
@@ -277,6 +279,7 @@ pub simd fn OrderedList.insert(edit self, place: Place, report: fn(Relabeling)) 
     @ring.spread_around(run, 1, neighbors.previous, report)
   }
 
+  proof items_are_reported(was, placed, self)
   @ring.item_in(slot)
 }
 
@@ -337,6 +340,8 @@ pub simd fn OrderedList.move_run(
     @has_moved(was, start, count, start_after_move(start, count, index))
   }
 
+  claim @has_reported(was)
+
   (low, high) = (@node(first).label, @node(last).label)
   @finish_removal()  // A caller can't see this, so it needn't wait for the checks.
   at = @position_at(place)
@@ -367,6 +372,8 @@ pub simd fn OrderedList.move_run(
   } else {
     @ring.spread_around(run, moved, neighbors.previous, report)
   }
+
+  proof items_are_reported(was, placed, self)
 }
 
 // Moves one item, as move_run does.
@@ -378,6 +385,7 @@ pub fn OrderedList.move(edit self, item: Item, place: Place, report: fn(Relabeli
   claim if start < 0 or index < 0 { fails :unknown_item } else { succeeds }
   claim if fails or index == start or index == start + 1 { @is_unchanged(was) }
   claim if succeeds { @has_moved(was, start, 1, start_after_move(start, 1, index)) }
+  claim @has_reported(was)
 
   @move_run(item, item, place, report)
 }

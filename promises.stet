@@ -38,7 +38,8 @@ pub spec fn OrderedList.slots_left(self) -> Int {
   @last_slot + 1 - @ring.nodes.size + @vacancies.size
 }
 
-// Whether the two differ only in how the order is divided into blocks, which no call shows.
+// Whether the two differ only in how the order is divided into blocks, which no call shows. Then
+// nothing has been reported either.
 pub spec fn OrderedList.is_unchanged(self, was: OrderedList) -> Bool {
   @ring.keeps_order(was.ring) and self == OrderedList { ..was, ring: @ring }
 }
@@ -58,9 +59,99 @@ pub spec fn OrderedList.has_moved(self, was: OrderedList, start: Int, count: Int
   }
 }
 
+// What `report` has been given since `was`, in order.
+pub spec fn OrderedList.reports_since(self, was: OrderedList) -> [Relabeling] {
+  @ring.reports[min(was.ring.reports.size, @ring.reports.size)..]
+}
+
+// Whether the item was in the list, and now has another label.
+pub spec fn OrderedList.has_relabeled(self, was: OrderedList, item: Item) -> Bool {
+  was.index_of(item) >= 0 and @word_of(item) != was.word_of(item)
+}
+
+// Whether every changed label has been reported, once, and nothing else has.
+pub spec fn OrderedList.has_reported(self, was: OrderedList) -> Bool {
+  opaque
+
+  reports = @reports_since(was)
+  (every change in reports {
+    @has_relabeled(was, change.item)
+      and u64(change.from) == was.word_of(change.item)
+      and u64(change.to) == @word_of(change.item)
+  })
+    and (every k in 0..reports.size {
+      every j in 0..k { reports[j].item != reports[k].item }
+    })
+    and every item: Item {
+      if @has_relabeled(was, item) {
+        any change in reports { change.item == item }
+      }
+    }
+}
+
+// A caller's copy of the item's label, once it has applied each report to it.
+pub spec fn saved_word(word: Int, item: Item, reports: [Relabeling]) -> Int {
+  change = reports.last() else return word
+  if change.item == item {
+    Int(u64(change.to))
+  } else {
+    saved_word(word, item, reports[..reports.size - 1])
+  }
+}
+
+// A caller that applies the reports never has a label that's out of date.
+pub proof fn copies_stay_in_step(was: OrderedList, now: OrderedList, item: Item) {
+  require now.has_reported(was), was.index_of(item) >= 0
+  claim saved_word(was.word_of(item), item, now.reports_since(was)) == now.word_of(item)
+
+  reports_are_applied(was.word_of(item), now.word_of(item), item, now.reports_since(was))
+}
+
+proof fn reports_are_applied(from: Int, to: Int, item: Item, reports: [Relabeling]) {
+  require every change in reports { change.item != item or u64(change.to) == to }
+  require from == to or any change in reports { change.item == item }
+  claim saved_word(from, item, reports) == to
+
+  if reports.last() is some(change) and change.item != item {
+    reports_are_applied(from, to, item, reports[..reports.size - 1])
+  }
+}
+
+// Whether the ring has the list's items under the same labels, and perhaps a new one with none.
+spec fn Ring.has_items_of(self, was: OrderedList) -> Bool {
+  was.ring.nodes.size <= @nodes.size
+    and @reports == was.ring.reports
+    and every slot in 0..@nodes.size {
+      if slot < was.ring.nodes.size {
+        @nodes[slot].label == was.ring.nodes[slot].label
+          and @nodes[slot].generation == was.ring.nodes[slot].generation
+          and (was.ring.ranks.by_slot[slot] < 0
+            or @ranks.by_slot.get(slot) is some(rank) and rank >= 0)
+      } else {
+        @nodes[slot].label == no_label
+      }
+    }
+}
+
+proof fn items_are_reported(was: OrderedList, placed: Ring, now: OrderedList) {
+  require placed.has_items_of(was), now.ring.is_relabeling_of(placed), now.ring.has_reported(placed)
+  claim now.has_reported(was)
+
+  prove every k in placed.reports.size..now.ring.reports.size {
+    now.reports_since(was)[k - placed.reports.size] == now.ring.reports[k]
+  }
+
+  prove every item: Item {
+    if now.has_relabeled(was, item) {
+      now.ring.change_in(placed, item.slot) is some(change) and change.item == item
+    }
+  }
+}
+
 // Whether the only change is that this slot has been set aside for a new item.
 spec fn OrderedList.has_taken(self, was: OrderedList, slot: u32) -> Bool {
   @ring.has_blocks_of(was.ring)
+    and @ring.reports == was.ring.reports
     and @size == was.size
     and @slots_left() == was.slots_left() - 1
     and @size + @vacancies.size + 1 < @ring.nodes.size

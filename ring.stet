@@ -40,6 +40,9 @@ type Ring {
   ranks: ProofOnly<Ranks> = proof_only(Ranks {}),
   chain: ProofOnly<Chain> = proof_only(Chain {}),
   starts: ProofOnly<Starts> = proof_only(Starts {}),
+
+  // Every report that's been made. Only `announce` adds to it.
+  reports: ProofOnly<List<Relabeling>> = proof_only([]),
 }
 
 fn Position.plus(self, steps: Int) -> Position { Position { block: @block, index: @index + steps } }
