@@ -55,6 +55,12 @@ spec fn Ring.has_spacing(self, was: Ring, start: Int, count: Int, spacing: Spaci
   }
 }
 
+spec fn Ring.keeps_labels_outside(self, was: Ring, start: Int, end: Int) -> Bool {
+  @nodes.size == was.nodes.size == was.ranks.by_slot.size and every slot in 0..@nodes.size {
+    start <= was.ranks.by_slot[slot] < end or @nodes[slot].label == was.nodes[slot].label
+  }
+}
+
 // Whether a caller would find only the labels changed.
 spec fn Ring.is_relabeling_of(self, was: Ring) -> Bool {
   @is_tidy()

@@ -250,6 +250,7 @@ pub simd fn OrderedList.insert(edit self, place: Place, report: fn(Relabeling)) 
     }
   }
 
+  claim if succeeds { @has_used_free_labels(was, index, 1) }
   claim @has_reported(was)
 
   var at = @position_at(place)
@@ -279,6 +280,7 @@ pub simd fn OrderedList.insert(edit self, place: Place, report: fn(Relabeling)) 
     @ring.spread_around(run, 1, neighbors.previous, report)
   }
 
+  proof free_labels_are_in_gap(was, self, index, 1, neighbors, placed)
   proof items_are_reported(was, placed, self)
   @ring.item_in(slot)
 }
@@ -328,6 +330,7 @@ pub simd fn OrderedList.move_run(
   spec start = was.index_of(first)
   spec count = was.index_of(last) + 1 - start
   spec index = was.index_at(place)
+  spec to = start_after_move(start, count, index)
 
   claim if was.refusal_to_move(first, last, place) is some(reason) {
     fails reason
@@ -337,7 +340,7 @@ pub simd fn OrderedList.move_run(
 
   claim if fails or index == start or index == start + count { @is_unchanged(was) }
   claim if succeeds {
-    @has_moved(was, start, count, start_after_move(start, count, index))
+    @has_moved(was, start, count, to) and @has_used_free_labels(was, to, count)
   }
 
   claim @has_reported(was)
@@ -358,7 +361,6 @@ pub simd fn OrderedList.move_run(
   @ring.blocks.prefetch(@ring.blocks[at.block].next)  // A split will need it.
   run = Run { first: first.slot, last: last.slot }
   spec before = self
-  spec to = start_after_move(start, count, index)
   moved = @ring.move_slots(run, neighbors.previous)
   proof move_keeps_ordering(before.ring, @ring, start, count, to)
   proof neighbors_leave_gap(@ring, to, count, neighbors)
@@ -373,6 +375,7 @@ pub simd fn OrderedList.move_run(
     @ring.spread_around(run, moved, neighbors.previous, report)
   }
 
+  proof free_labels_are_in_gap(was, self, to, count, neighbors, placed)
   proof items_are_reported(was, placed, self)
 }
 
@@ -381,10 +384,14 @@ pub fn OrderedList.move(edit self, item: Item, place: Place, report: fn(Relabeli
   spec was = old self
   spec start = was.index_of(item)
   spec index = was.index_at(place)
+  spec to = start_after_move(start, 1, index)
 
   claim if start < 0 or index < 0 { fails :unknown_item } else { succeeds }
   claim if fails or index == start or index == start + 1 { @is_unchanged(was) }
-  claim if succeeds { @has_moved(was, start, 1, start_after_move(start, 1, index)) }
+  claim if succeeds {
+    @has_moved(was, start, 1, to) and @has_used_free_labels(was, to, 1)
+  }
+
   claim @has_reported(was)
 
   @move_run(item, item, place, report)

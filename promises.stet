@@ -59,6 +59,90 @@ pub spec fn OrderedList.has_moved(self, was: OrderedList, start: Int, count: Int
   }
 }
 
+// Whether every item has kept its label, apart from those that are now at start..end.
+pub spec fn OrderedList.keeps_labels_outside(self, was: OrderedList, start: Int, end: Int) -> Bool {
+  every item: Item {
+    start <= @index_of(item) < end or @word_of(item) == was.word_of(item)
+  }
+}
+
+// Whether the `count` items at `start` could have had the labels from `low` on, if the others had
+// all kept theirs.
+pub spec fn OrderedList.had_free_labels(
+  self,
+  was: OrderedList,
+  start: Int,
+  count: Int,
+  low: Int,
+) -> Bool {
+  1 <= low <= (1 << 64) - count and every item: Item {
+    index = @index_of(item)
+    (not 0 <= index < start or was.word_of(item) < low)
+      and (index < start + count or was.word_of(item) >= low + count)
+  }
+}
+
+// Whether the `count` items that have arrived at `start` disturbed no others, if there were free
+// labels for them.
+pub spec fn OrderedList.has_used_free_labels(
+  self,
+  was: OrderedList,
+  start: Int,
+  count: Int,
+) -> Bool {
+  opaque
+
+  every low: u64 {
+    if @had_free_labels(was, start, count, low) { @keeps_labels_outside(was, start, start + count) }
+  }
+}
+
+// The neighbors' labels show whether there were any free labels.
+proof fn free_labels_are_in_gap(
+  was: OrderedList,
+  now: OrderedList,
+  start: Int,
+  count: Int,
+  neighbors: Neighbors,
+  placed: Ring,
+) {
+  require placed.has_items_of(was),
+    now.ring.is_relabeling_of(placed),
+    placed.is_ordered_except(start, count)
+  require start >= 0, count >= 1, start + count <= placed.ranks.count
+  require placed.has_at(start - 1, neighbors.previous), placed.has_at(start + count, neighbors.next)
+
+  spec below = placed.nodes[neighbors.previous].label
+  spec top = if neighbors.next == ends { max_label } else { placed.nodes[neighbors.next].label - 1 }
+
+  require top - below < count or now.ring.keeps_labels_outside(placed, start, start + count)
+
+  claim now.has_used_free_labels(was, start, count)
+
+  words_are_kept(was, placed, now, start, count)
+  if top - below < count {
+    (previous, next) = (now.ring.item_in(neighbors.previous), now.ring.item_in(neighbors.next))
+    prove below == if start > 0 { was.word_of(previous) } else { 0 }
+    prove neighbors.next == ends or top + 1 == was.word_of(next)
+    prove now.index_of(previous) == start - 1
+      and (neighbors.next == ends or now.index_of(next) == start + count)
+    prove every low: u64 { not now.had_free_labels(was, start, count, low) }
+  }
+}
+
+// Placing some items changes no other item's label.
+proof fn words_are_kept(was: OrderedList, placed: Ring, now: OrderedList, start: Int, count: Int) {
+  require placed.has_items_of(was),
+    now.ring.is_relabeling_of(placed),
+    placed.is_ordered_except(start, count)
+  require start >= 0
+  claim every item: Item {
+    index = now.index_of(item)
+    start <= index < start + count
+      or was.word_of(item) == if index >= 0 { placed.nodes[item.slot].label } else { 0 }
+  }
+}
+
 // What `report` has been given since `was`, in order.
 pub spec fn OrderedList.reports_since(self, was: OrderedList) -> [Relabeling] {
   @ring.reports[min(was.ring.reports.size, @ring.reports.size)..]
