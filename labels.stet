@@ -38,12 +38,16 @@ simd fn Ring.spread_around(
   proved require start >= 0 and @rank(run.last) == start + arrivals - 1
   proved require @is_ordered_except(start, arrivals)
   claim @is_relabeling_of(was) and @is_ordered() and @has_reported(was)
+  claim @has_stayed_in_every_room(was, start, arrivals, was.nodes[previous].label)
 
   @finish_removal()
   spec settled = self
   proof same_order_keeps_ordering(was, self, start, arrivals)
   proof ranks_differ(self)
   label = @nodes[previous].label
+  prove every room: Room {
+    if was.has_room(start, arrivals, label, room) { @has_room(start, arrivals, label, room) }
+  }
 
   // The items between left and right have been counted.
   var left = @position_of(run.first), right = @position_of(run.last).plus(1), count = arrivals
@@ -52,6 +56,10 @@ simd fn Ring.spread_around(
     invariant @rank_of(left) <= start and start + arrivals <= @rank_of(right) <= @ranks.count
     invariant 0 <= @rank_of(left) and count == @rank_of(right) - @rank_of(left)
 
+    spec row = Row { start: @rank_of(left), end: @rank_of(right) }
+
+    invariant @is_in_every_room(start, arrivals, label, row)
+
     spec uncounted = @ranks.count - count
 
     decreases uncounted
@@ -59,8 +67,18 @@ simd fn Ring.spread_around(
     // Widening a range never lowers its count, so any that's too small for the count so far can be
     // skipped.
     range = sparse_range(label, count)
+    spec counted = Row { start: @rank_of(left), end: @rank_of(right) }
     count += @pass_back(edit left, range.low)
     count += @pass_forward(edit right, range.high())
+    spec wider = Row { start: @rank_of(left), end: @rank_of(right) }
+    prove every room: Room {
+      if @has_room(start, arrivals, label, room) {
+        room.start <= wider.start and wider.end <= room.end
+      }
+    } by {
+      widening_stays_in_room(self, start, arrivals, previous, room, counted, wider)
+    }
+
     if range.is_sparse_for(count) {
       proof outsiders_are_outside(
         self,

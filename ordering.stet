@@ -61,6 +61,46 @@ spec fn Ring.keeps_labels_outside(self, was: Ring, start: Int, end: Int) -> Bool
   }
 }
 
+spec data Row { start: Int, end: Int }
+
+// A range of labels, and the ranks start..end.
+spec data Room { range: Range, start: Int, end: Int }
+
+// Whether the range is aligned, and is sparse enough for all those ranks, which include the `count`
+// that are arriving at `start`.
+spec fn Room.can_take(self, start: Int, count: Int) -> Bool {
+  @range.is_aligned()
+    and @start <= start
+    and start + count <= @end
+    and (@end - @start) * (@end - @start) <= @range.mask
+}
+
+// Whether the room's range has the label, and has no slot whose rank isn't one of the room's.
+spec fn Ring.has_room(self, start: Int, count: Int, label: u64, room: Room) -> Bool {
+  opaque
+
+  room.can_take(start, count)
+    and room.range.has(label)
+    and @ranks.by_slot.size == @nodes.size
+    and every slot in 0..@nodes.size {
+      rank = @ranks.by_slot[slot]
+      rank < 0 or room.start <= rank < room.end or not room.range.has(@nodes[slot].label)
+    }
+}
+
+// Whether the row's ranks are among those of every room around the label.
+spec fn Ring.is_in_every_room(self, start: Int, count: Int, label: u64, row: Row) -> Bool {
+  every room: Room {
+    if @has_room(start, count, label, room) { room.start <= row.start and row.end <= room.end }
+  }
+}
+
+spec fn Ring.has_stayed_in_every_room(self, was: Ring, start: Int, count: Int, label: u64) -> Bool {
+  every room: Room {
+    if was.has_room(start, count, label, room) { @keeps_labels_outside(was, room.start, room.end) }
+  }
+}
+
 // Whether a caller would find only the labels changed.
 spec fn Ring.is_relabeling_of(self, was: Ring) -> Bool {
   @is_tidy()
@@ -168,6 +208,38 @@ proof fn outsiders_are_outside(
   block_agrees(ring, rim)
   if row_start > 0 { rank_has_slot(ring, row_start - 1, rim) }
   if end < ring.ranks.count { rank_has_slot(ring, end, rim) }
+}
+
+// A row that's in a room stays there when it takes in the rest of its own sparse range.
+proof fn widening_stays_in_room(
+  ring: Ring,
+  start: Int,
+  count: Int,
+  previous: u32,
+  room: Room,
+  row: Row,
+  wider: Row,
+) {
+  require ring.is_tidy(), ring.is_ordered_except(start, count), ring.has_at(start - 1, previous)
+  require 0 <= wider.start <= row.start <= start, count >= 1
+  require start + count <= row.end <= wider.end <= ring.ranks.count < 1 << 32
+
+  spec label = ring.nodes[previous].label
+  spec range = sparse_range(label, Count(row.end - row.start))
+
+  require ring.has_labels(wider.start, row.start, range.low, max_label)
+  require ring.has_labels(row.end, wider.end, 0, range.high())
+  require ring.has_room(start, count, label, room), room.start <= row.start, row.end <= room.end
+
+  claim room.start <= wider.start and wider.end <= room.end
+
+  size = row.end - row.start
+  prove size * size <= (room.end - room.start) * (room.end - room.start)
+  prove room.range.low <= range.low and range.high() <= room.range.high()
+  ranks_differ(ring)
+  block_agrees(ring, rim)
+  rank_has_slot(ring, wider.start, rim)
+  rank_has_slot(ring, wider.end - 1, rim)
 }
 
 // The neighbors of the slots that have arrived leave a gap that no other slot's label is in.

@@ -9,7 +9,7 @@ part labels, layout, ordering, promises, ranks, ring
 
 import ./block { Block, Fill, capacity }
 import ./spacing {
-  Count, Gap, Heading, Spacing, Streak, labels_rise, max_label, position_bits, sparse_range,
+  Count, Gap, Heading, Range, Spacing, Streak, labels_rise, max_label, position_bits, sparse_range,
 }
 
 // Of two items in one list, the one with the lower current label comes first. u64(label) is the
@@ -250,7 +250,10 @@ pub simd fn OrderedList.insert(edit self, place: Place, report: fn(Relabeling)) 
     }
   }
 
-  claim if succeeds { @has_used_free_labels(was, index, 1) }
+  claim if succeeds {
+    @has_used_free_labels(was, index, 1) and @has_spread_least(was, index, 1)
+  }
+
   claim @has_reported(was)
 
   var at = @position_at(place)
@@ -281,6 +284,7 @@ pub simd fn OrderedList.insert(edit self, place: Place, report: fn(Relabeling)) 
   }
 
   proof free_labels_are_in_gap(was, self, index, 1, neighbors, placed)
+  proof least_is_spread(was, self, index, 1, neighbors.previous, placed)
   proof items_are_reported(was, placed, self)
   @ring.item_in(slot)
 }
@@ -339,8 +343,9 @@ pub simd fn OrderedList.move_run(
   }
 
   claim if fails or index == start or index == start + count { @is_unchanged(was) }
+  claim if succeeds { @has_moved(was, start, count, to) }
   claim if succeeds {
-    @has_moved(was, start, count, to) and @has_used_free_labels(was, to, count)
+    @has_used_free_labels(was, to, count) and @has_spread_least(was, to, count)
   }
 
   claim @has_reported(was)
@@ -376,6 +381,7 @@ pub simd fn OrderedList.move_run(
   }
 
   proof free_labels_are_in_gap(was, self, to, count, neighbors, placed)
+  proof least_is_spread(was, self, to, count, neighbors.previous, placed)
   proof items_are_reported(was, placed, self)
 }
 
@@ -388,8 +394,9 @@ pub fn OrderedList.move(edit self, item: Item, place: Place, report: fn(Relabeli
 
   claim if start < 0 or index < 0 { fails :unknown_item } else { succeeds }
   claim if fails or index == start or index == start + 1 { @is_unchanged(was) }
+  claim if succeeds { @has_moved(was, start, 1, to) }
   claim if succeeds {
-    @has_moved(was, start, 1, to) and @has_used_free_labels(was, to, 1)
+    @has_used_free_labels(was, to, 1) and @has_spread_least(was, to, 1)
   }
 
   claim @has_reported(was)

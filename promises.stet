@@ -97,6 +97,64 @@ pub spec fn OrderedList.has_used_free_labels(
   }
 }
 
+// Whether the room could take the `count` items that have arrived at `start`. Its range has to hold
+// the label just before them, or 0 at the front, and its indexes have to cover every item that had
+// a label in that range.
+spec fn OrderedList.had_room(self, was: OrderedList, start: Int, count: Int, room: Room) -> Bool {
+  room.can_take(start, count) and (start > 0 or room.range.low == 0) and every item: Item {
+    index = @index_of(item)
+    is_in_range = room.range.has(was.word_of(item))
+    index < 0 or if is_in_range { room.start <= index < room.end } else { index != start - 1 }
+  }
+}
+
+// Whether nothing was relabeled outside any aligned range that was sparse enough, and so outside
+// the smallest.
+pub spec fn OrderedList.has_spread_least(self, was: OrderedList, start: Int, count: Int) -> Bool {
+  opaque
+
+  every room: Room {
+    if @had_room(was, start, count, room) { @keeps_labels_outside(was, room.start, room.end) }
+  }
+}
+
+proof fn least_is_spread(
+  was: OrderedList,
+  now: OrderedList,
+  start: Int,
+  count: Int,
+  previous: u32,
+  placed: Ring,
+) {
+  require placed.has_items_of(was),
+    now.ring.is_relabeling_of(placed),
+    placed.is_ordered_except(start, count)
+  require start >= 0,
+    count >= 1,
+    start + count <= placed.ranks.count,
+    placed.has_at(start - 1, previous)
+
+  spec label = placed.nodes[previous].label
+
+  require now.ring.has_stayed_in_every_room(placed, start, count, label)
+    or now.ring.keeps_labels_outside(placed, start, start + count)
+
+  claim now.has_spread_least(was, start, count)
+
+  words_are_kept(was, placed, now, start, count)
+  prove every room: Room {
+    if now.had_room(was, start, count, room) { placed.has_room(start, count, label, room) }
+  } by {
+    prove now.index_of(now.ring.item_in(previous)) == start - 1
+    prove every slot in 0..placed.nodes.size {
+      rank = placed.ranks.by_slot[slot]
+      rank < 0 or room.start <= rank < room.end or not room.range.has(placed.nodes[slot].label)
+    } by {
+      prove now.index_of(now.ring.item_in(u32(slot))) == placed.ranks.by_slot[slot]
+    }
+  }
+}
+
 // The neighbors' labels show whether there were any free labels.
 proof fn free_labels_are_in_gap(
   was: OrderedList,

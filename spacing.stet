@@ -80,6 +80,11 @@ pub data Range { low: u64, mask: u64 } where mask <= max_label - low
 
 pub fn Range.high(self) -> u64 { @low + @mask }
 
+pub spec fn Range.has(self, label: Int) -> Bool { @low <= label <= @low + @mask }
+
+// Whether the mask is some low bits, which are all 0 in the lowest label.
+pub spec fn Range.is_aligned(self) -> Bool { @mask & (@mask +% 1) == 0 and @low & @mask == 0 }
+
 // Whether the range has more than count * count labels. A larger range has to be sparser, so that
 // spreading it leaves each of its halves well under their own limit. That's why relabelings are few
 // on average.
@@ -93,8 +98,30 @@ pub fn sparse_range(label: u64, count: Count) -> Range {
   claim size == 1 << result.mask.bit_width() and result.low % size == 0
   claim size / 2 <= count * count < size
 
+  // It's inside every other aligned range that holds the label and is sparse enough.
+  claim every other: Range {
+    if other.is_aligned() and other.has(label) and count * count <= other.mask {
+      other.low <= result.low and result.high() <= other.high()
+    }
+  }
+
   mask = max_label >> (count * count).leading_zeros()
+  prove every other: Range {
+    if other.is_aligned() and other.has(label) and count * count <= other.mask {
+      other.low <= label & ~mask and (label & ~mask) + mask <= other.low + other.mask
+    }
+  } by {
+    masks_nest(label, count * count, other)
+  }
+
   Range { low: label & ~mask, mask }
+}
+
+proof fn masks_nest(label: u64, square: u64, other: Range) {
+  require square >= 1, other.is_aligned(), other.has(label), square <= other.mask
+
+  spec mask = max_label >> square.leading_zeros()
+  claim other.low <= label & ~mask and (label & ~mask) + mask <= other.low + other.mask by bits
 }
 
 // Spreads count items evenly over the range, with half a step to spare at each end.
