@@ -462,6 +462,14 @@ proof fn position_agrees(ring: Ring, block: u32, index: Int) {
   claim is_leaving or ring.rank(slot) < ring.ranks.count
 }
 
+proof fn slots_agree(ring: Ring, block: u32) {
+  require ring.is_sound(), block < ring.blocks.size
+  claim every index in 0..ring.blocks[block].size {
+    block == ring.leaving.block and index == ring.starts.leaving
+      or 0 <= ring.rank_at(block, index) == ring.rank(ring.blocks[block].slots[index])
+  }
+}
+
 // What the rules say of one slot in the order.
 proof fn slot_agrees(ring: Ring, slot: u32) {
   require ring.is_sound(), ring.rank(slot) >= 0

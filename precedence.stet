@@ -185,6 +185,8 @@ pub inline fn OrderedList.previous(self, item: Item) -> Item? fails Refusal {
 
 // Goes through the items in order, as in "for item in list.items()".
 pub fn OrderedList.items(self) -> Items {
+  claim result.list == self and result.index() == 0
+
   proof leaving_agrees(@ring)
   Leaving { block, slot } = @ring.leaving
   skipped = Position { block, index: @ring.blocks[block].index_of(slot) }
@@ -194,11 +196,24 @@ pub fn OrderedList.items(self) -> Items {
 // The items that are left are those in `slots` from `at` on, and then those past `rest`, apart
 // from the leaving slot at `skipped`.
 pub type Items { list: read OrderedList, slots: [u32], at: Size, rest: Position, skipped: Position }
+  claim @is_sound()
 
 pub Items is Iterator {
   fn next(edit self) -> Item? {
+    claim @list == (old self).list and @list.is_at(result, (old self).index())
+    claim @index() == (old self).index() + Int(result is not none)
+
     while @at >= @slots.size {
+      invariant @is_sound() and @list == (old self).list and @index() == (old self).index()
+
+      spec parts_left = 2 * @list.ring.chain.blocks_from(@rest.block) + Int(@rest.index == 0)
+
+      decreases parts_left
+
+      proof block_agrees(@list.ring, @rest.block)
+      proof leaving_agrees(@list.ring)
       if @rest.block == rim { return none }
+      proof slots_agree(@list.ring, @rest.block)
       block = @list.ring.blocks[@rest.block]
       @list.ring.blocks.prefetch(block.next)
       @at = @rest.index

@@ -319,3 +319,39 @@ spec fn vacancies_agree(ring: Ring, vacant: u32, vacancies: [u32]) -> Bool {
         and node.block == if k == 0 { ends } else { vacancies[k - 1] }
     }
 }
+
+// The index of the item that the walk returns next.
+pub spec fn Items.index(self) -> Int { @rest_index() - (@slots.size - @at) }
+
+spec fn Items.rest_index(self) -> Int {
+  ring = @list.ring
+  if @rest.block == rim or not ring.has_position(@rest) { @list.size } else { ring.rank_of(@rest) }
+}
+
+spec fn Items.is_sound(self) -> Bool {
+  ring = @list.ring
+  ring.has_position(@rest)
+    and @skipped.block == ring.leaving.block
+    and (@skipped.block == rim or @skipped.index == ring.starts.leaving)
+    and (@rest.index == 0 or @rest.block == @skipped.block and @rest.index == @skipped.index + 1)
+    and @at <= @slots.size
+    and every k in @at..@slots.size { 0 <= ring.rank(@slots[k]) == @index() + k - @at }
+}
+
+// No index is left out, and no two items share one.
+pub proof fn each_index_has_one_item(list: OrderedList, index: Int) {
+  require 0 <= index < list.size
+  claim any item: Item { list.index_of(item) == index }
+  claim every a: Item {
+    every b: Item {
+      if list.index_of(a) == index and list.index_of(b) == index { a == b }
+    }
+  }
+
+  ranks_differ(list.ring)
+  block_agrees(list.ring, rim)
+  rank_has_slot(list.ring, index, rim)
+  if list.ring.ranks.by_slot.find_where(rank => rank == index) is some(slot) {
+    prove list.index_of(list.ring.item_in(u32(slot))) == index
+  }
+}
