@@ -103,12 +103,14 @@ pub type OrderedList {
 pub fn OrderedList.new() -> OrderedList {
   claim result.size == 0 and result.slots_left() == (1 << 32) - 1
   claim every item: Item { result.index_of(item) == -1 }
+  claim never panics
 
   OrderedList {}
 }
 
 pub fn OrderedList.has(self, item: Item) -> Bool {
   claim result == (@index_of(item) >= 0) and -1 <= @index_of(item) < @size
+  claim never panics
 
   proof ranks_differ(@ring)
   proof if item.slot < @ring.nodes.size { labels_agree(@ring, item.slot, item.slot) }
@@ -125,6 +127,8 @@ pub fn OrderedList.label(self, item: Item) -> Label fails Refusal {
     fails :unknown_item
   }
 
+  claim never panics
+
   Label(@node(item).label)
 }
 
@@ -136,18 +140,22 @@ pub fn OrderedList.precedes(self, a: Item, b: Item) -> Bool fails Refusal {
     fails :unknown_item
   }
 
+  claim never panics
+
   proof if @has(a) and @has(b) { labels_agree(@ring, a.slot, b.slot) }
   @label(a) < @label(b)
 }
 
 pub fn OrderedList.first(self) -> Item? {
   claim @is_at(result, 0)
+  claim never panics
 
   @ring.item_ahead(@ring.front())
 }
 
 pub fn OrderedList.last(self) -> Item? {
   claim @is_at(result, @size - 1)
+  claim never panics
 
   @ring.item_behind(@ring.back())
 }
@@ -159,6 +167,8 @@ pub inline fn OrderedList.next(self, item: Item) -> Item? fails Refusal {
   } else {
     fails :unknown_item
   }
+
+  claim never panics
 
   at = @locate(item)
   @prefetch_items(at.block, at.index + 2, @ring.blocks[at.block].next)
@@ -178,6 +188,8 @@ pub inline fn OrderedList.previous(self, item: Item) -> Item? fails Refusal {
     fails :unknown_item
   }
 
+  claim never panics
+
   at = @locate(item)
   @prefetch_items(at.block, at.index - 1 - lookahead, @ring.blocks[at.block].previous)
   @ring.item_behind(at)
@@ -186,6 +198,7 @@ pub inline fn OrderedList.previous(self, item: Item) -> Item? fails Refusal {
 // Goes through the items in order, as in "for item in list.items()".
 pub fn OrderedList.items(self) -> Items {
   claim result.list == self and result.index() == 0
+  claim never panics
 
   proof leaving_agrees(@ring)
   Leaving { block, slot } = @ring.leaving
@@ -200,6 +213,8 @@ pub type Items { list: read OrderedList, slots: [u32], at: Size, rest: Position,
 
 pub Items is Iterator {
   fn next(edit self) -> Item? {
+    claim never panics
+    claim terminates
     claim @list == (old self).list and @list.is_at(result, (old self).index())
     claim @index() == (old self).index() + Int(result is not none)
 
@@ -319,6 +334,9 @@ pub fn OrderedList.remove(edit self, item: Item) fails Refusal {
         and (other == item or @word_of(other) == was.word_of(other))
     }
   }
+
+  claim never panics
+  claim terminates
 
   if not @has(item) { fail :unknown_item }
   proof ranks_differ(@ring)
