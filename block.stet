@@ -4,8 +4,6 @@
 // instructions with no branch. A branch on what's in a block would often be mispredicted, and that
 // would only be found once the block had arrived from memory.
 
-must not panic
-
 import masks
 
 pub const capacity = 29
