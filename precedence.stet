@@ -6,6 +6,7 @@
 pub module
 
 part labels, layout, ordering, promises, ranks, ring
+part proofs/layout, proofs/ordering, proofs/promises, proofs/ranks
 
 import ./block { Block, Fill, capacity }
 import ./spacing {

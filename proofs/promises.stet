@@ -1,0 +1,111 @@
+// Why what's true of the ring's slots is true of the list's items, in the words of promises.stet.
+
+part of precedence
+
+proof fn least_is_spread(
+  was: OrderedList,
+  now: OrderedList,
+  start: Int,
+  count: Int,
+  previous: u32,
+  placed: Ring,
+) {
+  require placed.has_items_of(was),
+    now.ring.is_relabeling_of(placed),
+    placed.is_ordered_except(start, count)
+  require start >= 0,
+    count >= 1,
+    start + count <= placed.ranks.count,
+    placed.has_at(start - 1, previous)
+
+  spec label = placed.nodes[previous].label
+
+  require now.ring.has_stayed_in_every_room(placed, start, count, label)
+    or now.ring.keeps_labels_outside(placed, start, start + count)
+
+  claim now.has_spread_least(was, start, count)
+
+  words_are_kept(was, placed, now, start, count)
+  prove every room: Room {
+    if now.had_room(was, start, count, room) { placed.has_room(start, count, label, room) }
+  } by {
+    prove now.index_of(now.ring.item_in(previous)) == start - 1
+    prove every slot in 0..placed.nodes.size {
+      rank = placed.ranks.by_slot[slot]
+      rank < 0 or room.start <= rank < room.end or not room.range.has(placed.nodes[slot].label)
+    } by {
+      prove now.index_of(now.ring.item_in(u32(slot))) == placed.ranks.by_slot[slot]
+    }
+  }
+}
+
+// The neighbors' labels show whether there were any free labels.
+proof fn free_labels_are_in_gap(
+  was: OrderedList,
+  now: OrderedList,
+  start: Int,
+  count: Int,
+  neighbors: Neighbors,
+  placed: Ring,
+) {
+  require placed.has_items_of(was),
+    now.ring.is_relabeling_of(placed),
+    placed.is_ordered_except(start, count)
+  require start >= 0, count >= 1, start + count <= placed.ranks.count
+  require placed.has_at(start - 1, neighbors.previous), placed.has_at(start + count, neighbors.next)
+
+  spec below = placed.nodes[neighbors.previous].label
+  spec top = if neighbors.next == ends { max_label } else { placed.nodes[neighbors.next].label - 1 }
+
+  require top - below < count or now.ring.keeps_labels_outside(placed, start, start + count)
+
+  claim now.has_used_free_labels(was, start, count)
+
+  words_are_kept(was, placed, now, start, count)
+  if top - below < count {
+    (previous, next) = (now.ring.item_in(neighbors.previous), now.ring.item_in(neighbors.next))
+    prove below == if start > 0 { was.word_of(previous) } else { 0 }
+    prove neighbors.next == ends or top + 1 == was.word_of(next)
+    prove now.index_of(previous) == start - 1
+      and (neighbors.next == ends or now.index_of(next) == start + count)
+    prove every low: u64 { not now.had_free_labels(was, start, count, low) }
+  }
+}
+
+// Placing some items changes no other item's label.
+proof fn words_are_kept(was: OrderedList, placed: Ring, now: OrderedList, start: Int, count: Int) {
+  require placed.has_items_of(was),
+    now.ring.is_relabeling_of(placed),
+    placed.is_ordered_except(start, count)
+  require start >= 0
+  claim every item: Item {
+    index = now.index_of(item)
+    start <= index < start + count
+      or was.word_of(item) == if index >= 0 { placed.nodes[item.slot].label } else { 0 }
+  }
+}
+
+proof fn reports_are_applied(from: Int, to: Int, item: Item, reports: [Relabeling]) {
+  require every change in reports { change.item != item or u64(change.to) == to }
+  require from == to or any change in reports { change.item == item }
+  claim saved_word(from, item, reports) == to
+
+  if reports.last() is some(change) and change.item != item {
+    reports_are_applied(from, to, item, reports[..reports.size - 1])
+  }
+}
+
+proof fn items_are_reported(was: OrderedList, placed: Ring, now: OrderedList) {
+  require placed.has_items_of(was), now.ring.is_relabeling_of(placed), now.ring.has_reported(placed)
+  claim now.has_reported(was)
+
+  prove every k in placed.reports.size..now.ring.reports.size {
+    now.reports_since(was)[k - placed.reports.size] == now.ring.reports[k]
+  }
+
+  prove every item: Item {
+    if now.has_relabeled(was, item) {
+      now.ring.change_in(placed, item.slot) is some(change) and change.item == item
+    }
+  }
+}
