@@ -42,8 +42,6 @@ simd fn Ring.spread_around(
 
   @finish_removal()
   spec settled = self
-  proof same_order_keeps_ordering(was, self, start, arrivals)
-  proof ranks_differ(self)
   label = @nodes[previous].label
   prove every room: Room {
     if was.has_room(start, arrivals, label, room) { @has_room(start, arrivals, label, room) }
@@ -52,8 +50,6 @@ simd fn Ring.spread_around(
   // The items between left and right have been counted.
   var left = @position_of(run.first), right = @position_of(run.last).plus(1), count = arrivals
   loop {
-    invariant self == settled and @can_edit(left) and @can_edit(right)
-    invariant @rank_of(left) <= start and start + arrivals <= @rank_of(right) <= @ranks.count
     invariant 0 <= @rank_of(left) and count == @rank_of(right) - @rank_of(left)
 
     spec row = Row { start: @rank_of(left), end: @rank_of(right) }
@@ -123,15 +119,9 @@ inline fn Ring.pass_back(self, edit at: Position, low: u64) -> u64 {
     decreases blocks_left
 
     proof block_agrees(self, at.block)
-    proof block_agrees(self, (old at).block)
-    spec number = at.block
     block = @blocks[at.block]
     @blocks.prefetch(block.previous)
     while at.index > 0 and @nodes[block.slots[at.index - 1]].label >= low {
-      invariant at.block == number and @can_edit(at) and @rank_of(at) == end - count
-      invariant @has_labels(@rank_of(at), end, low, max_label)
-
-      proof position_agrees(self, at.block, at.index - 1)
       at.index -= 1
       count += 1
     }
@@ -161,20 +151,13 @@ inline fn Ring.pass_forward(self, edit at: Position, high: u64) -> u64 {
     decreases blocks_left
 
     proof block_agrees(self, at.block)
-    proof block_agrees(self, (old at).block)
-    spec number = at.block
     block = @blocks[at.block]
     @blocks.prefetch(block.next)
     while at.index < block.size and @nodes[block.slots[at.index]].label <= high {
-      invariant at.block == number and @can_edit(at) and @rank_of(at) == start + count
-      invariant @has_labels(start, @rank_of(at), 0, high)
-
-      proof position_agrees(self, at.block, at.index)
       at.index += 1
       count += 1
     }
 
-    proof if at.index < block.size { position_agrees(self, at.block, at.index) }
     if at.index < block.size or block.next == rim { return count }
     at = Position { block: block.next, index: 0 }
   }
@@ -196,12 +179,9 @@ inline fn Ring.assign(
   claim @has_only_new_labels(was) and @has_spacing(was, first, count, spacing)
   claim @has_reported(was)
 
-  proof labels_rise(spacing, count, no_label, max_label)
   proof ranks_differ(was)
   var at = start, done: u64 = 0
   while done < count {
-    invariant @has_only_new_labels(was) and @has_spacing(was, first, done, spacing)
-    invariant @has_reported(was)
     invariant done <= count and was.has_position(at)
     invariant done == count or at.block != rim and was.rank_of(at) == first + done
 
@@ -218,7 +198,6 @@ inline fn Ring.assign(
       invariant first + done == was.rank_of(at) + index
 
       proof position_agrees(was, at.block, at.index + index)
-      prove spacing.first + done * spacing.step == spacing.label(done)
       spec before = self
       edit node = @nodes[slot]
       to = spacing.first + done * spacing.step

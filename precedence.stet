@@ -113,8 +113,6 @@ pub fn OrderedList.has(self, item: Item) -> Bool {
   claim result == (@index_of(item) >= 0) and -1 <= @index_of(item) < @size
   claim never panics
 
-  proof ranks_differ(@ring)
-  proof if item.slot < @ring.nodes.size { labels_agree(@ring, item.slot, item.slot) }
   @ring.nodes.get(item.slot) is some(node)
     and node.generation == item.generation
     and node.label != no_label
@@ -143,7 +141,6 @@ pub fn OrderedList.precedes(self, a: Item, b: Item) -> Bool fails Refusal {
 
   claim never panics
 
-  proof if @has(a) and @has(b) { labels_agree(@ring, a.slot, b.slot) }
   @label(a) < @label(b)
 }
 
@@ -174,7 +171,6 @@ pub inline fn OrderedList.next(self, item: Item) -> Item? fails Refusal {
   at = @locate(item)
   @prefetch_items(at.block, at.index + 2, @ring.blocks[at.block].next)
   if at.block != @ring.leaving.block and at.index + 1 < @ring.blocks[at.block].size {
-    proof position_agrees(@ring, at.block, at.index + 1)
     return @ring.item_in(@ring.slot_at(at.plus(1)))
   }
 
@@ -307,7 +303,6 @@ pub simd fn OrderedList.insert(edit self, place: Place, report: fn(Relabeling)) 
   gap = @ring.gap_between(neighbors)
   if gap.fit(1, @trend.streak) is some(spacing) {
     @ring.nodes[slot].label = spacing.first
-    proof ranks_differ(placed)
     prove spacing.first == spacing.label(0)
     proof relabeling_is_ordered(placed, @ring, index, 1, spacing, gap.below, gap.top)
   } else {
@@ -388,9 +383,6 @@ pub simd fn OrderedList.move_run(
   @finish_removal()  // A caller can't see this, so it needn't wait for the checks.
   at = @position_at(place)
   neighbors = @ring.neighbors_at(at)
-  proof labels_agree(@ring, last.slot, first.slot)
-  proof labels_agree(@ring, neighbors.previous, first.slot)
-  proof labels_agree(@ring, neighbors.previous, last.slot)
   proof ranks_differ(@ring)
   if high < low { fail :backward_run }
   if low <= @ring.nodes[neighbors.previous].label < high { fail :place_inside_run }
@@ -492,6 +484,5 @@ inline fn OrderedList.new_slot(edit self) -> u32 {
   slot = u32(@ring.nodes.size)
   @ring.nodes.push(Node {})
   @ring.ranks = proof_only(Ranks { by_slot: @ring.ranks.by_slot + [-1], count: @size })
-  proof editing_nodes_is_sound(was.ring, @ring)
   slot
 }

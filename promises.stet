@@ -241,7 +241,6 @@ pub proof fn each_index_has_one_item(list: OrderedList, index: Int) {
   }
 
   ranks_differ(list.ring)
-  block_agrees(list.ring, rim)
   rank_has_slot(list.ring, index, rim)
   if list.ring.ranks.by_slot.find_where(rank => rank == index) is some(slot) {
     prove list.index_of(list.ring.item_in(u32(slot))) == index

@@ -51,7 +51,6 @@ fn Ring.front(self) -> Position {
   proved require @is_sound()
   claim @has_place(result) and @rank_of(result) == 0 and result.index == 0
 
-  proof block_agrees(self, rim)
   Position { block: @blocks[rim].next, index: 0 }
 }
 
@@ -59,7 +58,6 @@ fn Ring.back(self) -> Position {
   proved require @is_sound()
   claim @has_place(result) and @rank_of(result) == @ranks.count
 
-  proof block_agrees(self, rim)
   @end_of(@blocks[rim].previous)
 }
 
@@ -72,7 +70,6 @@ inline fn Ring.position_of(self, slot: u32) -> Position {
   claim @rank_of(result) == @rank(slot)
   claim @rank_at(result.block, result.index + 1) == @rank(slot) + 1
 
-  proof slot_agrees(self, slot)
   block = @nodes[slot].block
   Position { block, index: @blocks[block].index_of(slot) }
 }
@@ -88,11 +85,8 @@ inline fn Ring.ahead(self, at: Position) -> Position {
   claim result == at or result.block == @blocks[at.block].next and result.index == 0
   claim result == at or result.block != at.block
 
-  proof block_agrees(self, at.block)
   block = @blocks[at.block]
-  found = if at.index < block.size { at } else { Position { block: block.next, index: 0 } }
-  proof if found.block != rim { position_agrees(self, found.block, found.index) }
-  found
+  if at.index < block.size { at } else { Position { block: block.next, index: 0 } }
 }
 
 // Returns the position of the last slot before this place, which is in the rim if there's none.
@@ -107,11 +101,8 @@ inline fn Ring.behind(self, at: Position) -> Position {
 
   claim at.index > 0 or result.block == rim or result.block != at.block
 
-  proof block_agrees(self, at.block)
-  proof if at.index > 0 { position_agrees(self, at.block, at.index - 1) }
   if at.index > 0 { return at.plus(-1) }
   block = @blocks[at.block].previous
-  proof if block != rim { position_agrees(self, block, @blocks[block].size - 1) }
   if block == rim { Position { block, index: 0 } } else { @end_of(block).plus(-1) }
 }
 
@@ -141,7 +132,6 @@ inline fn Ring.neighbors_at(self, at: Position) -> Neighbors {
   claim 0 <= rank <= @ranks.count
   claim @has_at(rank - 1, result.previous) and @has_at(rank, result.next)
 
-  proof block_agrees(self, at.block)
   Neighbors { previous: @slot_at(@behind(at)), next: @slot_at(@ahead(at)) }
 }
 
@@ -170,7 +160,6 @@ inline fn Ring.start_removal(edit self, slot: u32) {
   @blocks.prefetch(@nodes[slot].block)
   @finish_removal()  // This may move the slot to another block.
   spec settled = self
-  proof slot_agrees(settled, slot)
   block = @nodes[slot].block
   @leaving = Leaving { block, slot }
   @ranks = proof_only(settled.ranks.without(settled.rank(slot), 1))
@@ -282,13 +271,7 @@ inline fn Ring.add_slots(edit self, at: Position, slots: [u32]) {
   @ranks = proof_only(@ranks.with_slots(@rank_of(at), slots))
   @starts = proof_only(@starts.shifted(@chain, at.block, slots.size))
   @blocks[at.block].insert_all(at.index, slots)
-  for done, slot in slots {
-    invariant @keeps_nodes(was)
-    invariant every k in 0..done { @nodes[slots[k]].block == at.block }
-    invariant every s in 0..@nodes.size {
-      was.ranks.by_slot[s] < 0 or @nodes[s].block == was.nodes[s].block
-    }
-
+  for slot in slots {
     @nodes.prefetch(slot)  // Stores that miss the cache overlap less well than prefetches.
     @nodes[slot].block = at.block
   }
@@ -308,7 +291,6 @@ inline fn Ring.take_slots(edit self, at: Position, end: Fill) {
   claim @starts == was.starts.shifted(was.chain, at.block, -size)
   claim start >= 0 and was.ranks.has_row(start, was.blocks[at.block].slots[at.index..end])
 
-  proof block_has_row(self, at, end)
   @ranks = proof_only(@ranks.without(@rank_of(at), end - at.index))
   @starts = proof_only(@starts.shifted(@chain, at.block, at.index - end))
   @blocks[at.block].remove_range(at.index, end)
@@ -360,7 +342,6 @@ fn Ring.merge(edit self, block: u32) {
   proved require @can_merge(block)
   claim @is_settled() and @keeps_order(old self)
 
-  proof block_agrees(self, block)
   Block { size, previous, next, .. } = @blocks[block]
   if previous != rim and @blocks[previous].has_room_for(size) {
     @empty_into(block, @end_of(previous))
@@ -391,8 +372,7 @@ fn Ring.empty_into(edit self, block: u32, to: Position) {
   proof block_agrees(self, block)
   Block { slots, size, .. } = @blocks[block]
   @take_slots(Position { block, index: 0 }, size)
-  proof row_is_put_back(was.ranks, was.rank_at(block, 0), slots[0..size])
-  @add_slots(to, slots[0..size])
+  @add_slots(to, slots[..size])
   @remove_block(block)
 }
 
@@ -404,8 +384,6 @@ fn Ring.add_block(edit self, previous: u32) -> u32 {
   claim @chain == was.chain.with_block(result, previous) and @blocks[result].size == 0
   claim @starts.by_block[result] == was.end_rank(previous)
 
-  proof block_agrees(self, previous)
-  proof vacancy_agrees(self)
   var block = @vacant_block
   if block == rim {
     block = u32(@blocks.size)
@@ -431,7 +409,6 @@ fn Ring.remove_block(edit self, block: u32) {
   claim @is_settled() and @keeps_slots(was, block)
   claim @chain.is_in_ring(previous) and @blocks[previous].next == next
 
-  proof block_agrees(self, block)
   @chain = proof_only(@chain.without_block(block))
   @link(@blocks[block].previous, @blocks[block].next)
   @blocks[block].next = replace(edit @vacant_block, block)

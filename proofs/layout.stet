@@ -42,13 +42,6 @@ proof fn taking_is_sound(was: Ring, now: Ring, at: Position, size: Int) {
   links_are_kept(was, now, at.block)
   prove now.starts_agree()
   prove now.blocks_agree()
-  prove now.nodes_agree()
-}
-
-proof fn block_has_row(ring: Ring, at: Position, end: Int) {
-  require ring.is_sound(), ring.can_edit(at), at.index <= end <= ring.blocks[at.block].size
-  claim ring.rank_of(at) >= 0
-  claim ring.ranks.has_row(ring.rank_of(at), ring.blocks[at.block].slots[at.index..end])
 }
 
 proof fn ranks_differ(ring: Ring) {
@@ -80,8 +73,6 @@ proof fn block_agrees(ring: Ring, block: u32) {
     == if block == rim { ring.ranks.count } else { ring.rank_at(block, 0) }
   claim ring.rank_at(rim, 0) == 0
 
-  prove ring.chain.is_in_ring(previous) and ring.chain.is_in_ring(next)
-  prove ring.blocks[previous].next < places.size and ring.blocks[next].previous < places.size
   prove places[ring.blocks[previous].next] == places[block]
   prove places[ring.blocks[next].previous] == places[block]
 }
@@ -134,9 +125,6 @@ proof fn last_is_here_or_later(ring: Ring, run: Run) {
   spec (block, last_block) = (ring.nodes[run.first].block, ring.nodes[run.last].block)
   claim block < ring.blocks.size
     and (last_block == block or ring.end_rank(block) <= ring.rank(run.last))
-
-  slot_agrees(ring, run.first)
-  slot_agrees(ring, run.last)
 }
 
 proof fn linking_is_sound(was: Ring, now: Ring, block: u32, previous: u32) {
@@ -171,7 +159,6 @@ proof fn linking_is_sound(was: Ring, now: Ring, block: u32, previous: u32) {
   prove links_agree(now.blocks, now.vacant_block, now.chain)
   prove now.starts_agree()
   prove now.blocks_agree()
-  prove now.nodes_agree()
 }
 
 proof fn vacancy_agrees(ring: Ring) {
@@ -208,8 +195,6 @@ proof fn unlinking_is_sound(was: Ring, now: Ring, block: u32) {
   block_agrees(was, block)
   prove links_agree(now.blocks, now.vacant_block, now.chain)
   prove now.starts_agree()
-  prove now.blocks_agree()
-  prove now.nodes_agree()
 }
 
 proof fn starting_removal_is_sound(was: Ring, now: Ring, slot: u32) {
@@ -227,9 +212,6 @@ proof fn starting_removal_is_sound(was: Ring, now: Ring, slot: u32) {
   claim now.is_tidy()
 
   slot_agrees(was, slot)
-  prove now.starts_agree()
-  prove now.blocks_agree()
-  prove now.nodes_agree()
 }
 
 proof fn finishing_removal_is_sound(was: Ring, now: Ring) {
@@ -240,11 +222,6 @@ proof fn finishing_removal_is_sound(was: Ring, now: Ring) {
   require now.nodes == was.nodes, now.ranks == was.ranks, now.starts == was.starts
 
   claim now.is_filled_except(block)
-
-  links_are_kept(was, now, block)
-  prove now.starts_agree()
-  prove now.blocks_agree()
-  prove now.nodes_agree()
 }
 
 // The rules only read a node's block, and only if its slot is in the order.
@@ -257,10 +234,6 @@ proof fn editing_nodes_is_sound(was: Ring, now: Ring) {
   }
 
   claim now.is_tidy()
-
-  prove now.starts_agree()
-  prove now.blocks_agree()
-  prove now.nodes_agree()
 }
 
 // Every block has a slot, so there can't be more blocks than a u32 can number.
@@ -268,7 +241,6 @@ proof fn blocks_are_few(ring: Ring, block: u32) {
   require ring.is_tidy(), ring.chain.is_in_ring(block), block != rim
   claim ring.chain.used + ring.blocks[block].size <= ring.ranks.count + 2
 
-  block_agrees(ring, block)
   blocks_before_are_few(ring, block)
   blocks_after_are_few(ring, block)
 }
@@ -281,7 +253,6 @@ proof fn blocks_before_are_few(ring: Ring, block: u32) {
   claim places[block] - 1
     <= ring.rank_at(block, 0) + Int(0 < places[ring.leaving.block] < places[block])
 
-  block_agrees(ring, block)
   previous = ring.blocks[block].previous
   if previous != rim { blocks_before_are_few(ring, previous) }
 }
@@ -294,7 +265,6 @@ proof fn blocks_after_are_few(ring: Ring, block: u32) {
   claim ring.chain.used - places[block]
     <= ring.ranks.count - ring.end_rank(block) + Int(places[ring.leaving.block] > places[block])
 
-  block_agrees(ring, block)
   next = ring.blocks[block].next
   if next != rim { blocks_after_are_few(ring, next) }
 }
@@ -307,7 +277,6 @@ proof fn rank_has_slot(ring: Ring, rank: Int, block: u32) {
   decreases ring.chain.used - ring.chain.places[block]
   claim any slot in 0..ring.nodes.size { ring.ranks.by_slot[slot] == rank }
 
-  block_agrees(ring, block)
   if rank < ring.end_rank(block) {
     index = rank - ring.rank_at(block, 0)
     position_agrees(

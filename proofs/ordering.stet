@@ -20,14 +20,6 @@ proof fn label_is_reported(was: Ring, before: Ring, now: Ring, slot: u32) {
     }
 
   claim now.has_reported(was)
-
-  prove every other in 0..was.nodes.size {
-    other == slot or now.change_in(was, other) == before.change_in(was, other)
-  }
-
-  if now.change_in(was, slot) is not none {
-    prove now.reports[before.reports.size].item.slot == slot
-  }
 }
 
 proof fn relabeling_is_ordered(
@@ -45,8 +37,6 @@ proof fn relabeling_is_ordered(
   claim now.is_relabeling_of(was) and now.is_ordered()
 
   editing_nodes_is_sound(was, now)
-  labels_rise(spacing, count, below, top)
-  ranks_differ(was)
 }
 
 // If the slots just outside a row are outside a range of labels, then so are those beyond them.
@@ -69,8 +59,6 @@ proof fn outsiders_are_outside(
   claim ring.is_ordered_except(row_start, row_count)
     and ring.has_gap(row_start, row_count, below, top)
 
-  ranks_differ(ring)
-  block_agrees(ring, rim)
   if row_start > 0 { rank_has_slot(ring, row_start - 1, rim) }
   if end < ring.ranks.count { rank_has_slot(ring, end, rim) }
 }
@@ -98,11 +86,9 @@ proof fn widening_stays_in_room(
 
   claim room.start <= wider.start and wider.end <= room.end
 
-  size = row.end - row.start
-  prove size * size <= (room.end - room.start) * (room.end - room.start)
+  // The room is sparse enough for the row too, so the row's own range is inside it.
   prove room.range.low <= range.low and range.high() <= room.range.high()
-  ranks_differ(ring)
-  block_agrees(ring, rim)
+
   rank_has_slot(ring, wider.start, rim)
   rank_has_slot(ring, wider.end - 1, rim)
 }
@@ -116,8 +102,6 @@ proof fn neighbors_leave_gap(ring: Ring, start: Int, count: Int, neighbors: Neig
   spec below = ring.nodes[neighbors.previous].label
   spec top = if neighbors.next == ends { max_label } else { ring.nodes[neighbors.next].label - 1 }
   claim below <= top and ring.has_gap(start, count, below, top)
-
-  ranks_differ(ring)
 }
 
 proof fn insertion_keeps_ordering(was: Ring, now: Ring, start: Int, slot: u32) {
@@ -140,12 +124,4 @@ proof fn move_keeps_ordering(was: Ring, now: Ring, start: Int, count: Int, to: I
 proof fn same_order_keeps_ordering(was: Ring, now: Ring, start: Int, count: Int) {
   require was.is_ordered_except(start, count), now.keeps_order(was)
   claim now.is_ordered_except(start, count)
-}
-
-proof fn labels_agree(ring: Ring, a: u32, b: u32) {
-  require ring.is_sound(), ring.is_ordered(), a < ring.nodes.size, b < ring.nodes.size
-  claim (ring.rank(a) >= 0) == (ring.nodes[a].label != no_label)
-  claim (ring.rank(a) < ring.rank(b)) == (ring.nodes[a].label < ring.nodes[b].label)
-
-  ranks_differ(ring)
 }

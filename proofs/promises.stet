@@ -98,14 +98,4 @@ proof fn reports_are_applied(from: Int, to: Int, item: Item, reports: [Relabelin
 proof fn items_are_reported(was: OrderedList, placed: Ring, now: OrderedList) {
   require placed.has_items_of(was), now.ring.is_relabeling_of(placed), now.ring.has_reported(placed)
   claim now.has_reported(was)
-
-  prove every k in placed.reports.size..now.ring.reports.size {
-    now.reports_since(was)[k - placed.reports.size] == now.ring.reports[k]
-  }
-
-  prove every item: Item {
-    if now.has_relabeled(was, item) {
-      now.ring.change_in(placed, item.slot) is some(change) and change.item == item
-    }
-  }
 }

@@ -15,8 +15,6 @@ proof fn row_is_put_back(ranks: Ranks, start: Int, slots: [u32]) {
 
   spec rest = ranks.without(start, slots.size)
   claim rest.can_take(slots) and rest.with_slots(start, slots) == ranks
-
-  row_is_moved(ranks, start, slots, start)
 }
 
 // Moving a run's first `done` slots, and then its next `more`, is the same as moving them together.
