@@ -26,7 +26,8 @@
 ## Other rules
 - The range that's spread is the one around the label just before the insertion point. At the front of
   the list, it's the one that starts at 0.
-- If a call has more than one thing wrong, `unknown_item` comes first, and then `backward_run`.
+- If a call has more than one thing wrong, `unknown_item` comes first, and then `backward_run`
+  or `full`.
 - An item that's put at either end goes one group past its neighbor, while there's plenty of room.
   Otherwise, which free label an item gets isn't promised, but the same calls give the same labels.
 - No item's label is ever 0, so a caller can use 0 to mean that it has none.

@@ -84,26 +84,47 @@ This table is for a million calls of one kind, from
 | Moving runs of four at random | 1,000 | 0 |
 
 ## What's proved
-The arithmetic on labels is proved, and the code in spacing.stet can't panic.
-- Comparing two labels is the same as comparing their groups, and then their positions.
-- Given a gap, labels are found in it exactly when it has a free one for each item. They rise, and
-  lie inside the gap.
-- Given a label and a count of items, the masks give the smallest aligned range that holds the label
-  and has more than count × count labels.
-- The labels that spread those items over the range rise evenly, and lie inside it.
+These hold for every list and every sequence of calls. The claims are on the calls in precedence.stet.
+- **Labels agree with the order.** Of two items, the one with the lower current label comes first,
+  and `precedes` says so. No label is 0. Comparing two labels is the same as comparing their groups,
+  and then their positions.
+- **Nothing is relabeled while there's a free label.** If the place has a free label for each item
+  that's inserted or moved, no other item's label changes. A removal changes none.
+- **Every changed label is reported, once, and nothing else is,** with its item and its old and new
+  labels. So a saved copy is current once the call's reports have been applied to it. This proof stops
+  at `announce`, a two-line helper that lists each report for the proofs. That it also calls your
+  `report`, and that nothing else does, is only tested.
+- **Spreading stays local.** When there's no gap, nothing is relabeled outside the smallest aligned
+  range that holds the label before the place and has more than count × count labels, where count is
+  the number of its items and those that are arriving.
+- **Items stay where you put them.** An insertion, a move or a removal does just that to the order,
+  however blocks are split, merged or tidied later. No item is lost or doubled, and a removed one is
+  never in the list again. `has`, `size`, `first`, `last`, `next`, `previous` and `items()` all give
+  that order.
+- **A call is refused exactly when it should be,** with the reason given above, and `:unknown_item`
+  comes before any other. It then reports nothing, and changes no item, label or order.
+- **No call panics or loops forever,** unless memory runs out. For `insert` and the moves, that's
+  proved for a `report` that only stores what it's given, in proved.stet. What yours does is up to
+  you. A build still keeps about 65 run-time checks on indexes and sums, which `stet add` mentions.
+  Those are what's proved never to fail.
+
+The arithmetic in spacing.stet has proofs of its own. Labels are found in a gap exactly when it has
+enough, the masks give the smallest sparse range for a count, and the labels that spread those items
+rise evenly inside it.
+
+The proofs take it that you use an Item only with the list that it came from. One from another list
+is refused, or else is taken for the item that has the same slot and generation.
 
 ## What's only tested
-The list itself is only tested: keeping the order in blocks, finding the gap, counting a range's
-items, writing labels and reporting them. So these three promises are tested, and not proved:
-- Comparing two current labels always agrees with the list's order.
-- No other item is relabeled while there's a free label for each one that's inserted or moved.
-- Every changed label is reported, once.
+- **Relabelings are few on average.** O(log n) is the usual result for this method, and isn't proved
+  here. Nor is it proved that the list spreads items evenly over the whole of the smallest range, and
+  not over less. model.tests checks that after every step, and test/scale.stet limits the count of
+  relabelings over a million calls of each workload.
+- **Which free label or slot an item gets.** Generated edits have to give the same slots, labels and
+  reports as the simpler linked list in linked.tests, and so does the outline above.
+- **Memory.** The figures above rest on no two small blocks being neighbors, which those edits check
+  after every call. The times are only measured.
 
-model.tests checks them against a plain List after every step of generated insertions, moves and
-removals. It also checks that the range that's spread is the smallest, and that a refused move changes
-nothing. Generated edits also have to give the same slots, labels and reports as the simpler linked
-list in linked.tests. test/scale.stet checks saved labels and limits the count of relabelings over a
-million calls of each workload, and checks that the outline above gives the linked list's answers.
-
-The O(log n) average is the usual result for this method, and isn't proved here. `:full` is
-tested on lists with a few slots. The list's indexes and sums are checked at run time.
+model.tests also checks the proved rules from a caller's side, with a real `report`, against a plain
+List. Its generated steps include calls with removed items, and insertions into a list that's full.
+That list has a few slots, since a real one would take about 100 GB.

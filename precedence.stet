@@ -2,6 +2,8 @@
 //
 // A new item takes a free label between its neighbors'. If there's none, the smallest aligned range
 // of labels around it that's sparse enough is spread out, and each label that changes is reported.
+//
+// promises.stet defines the words that the claims here use.
 
 pub module
 
@@ -88,8 +90,9 @@ pub type OrderedList {
   last_slot: u32 = u32.max_value(),  // Only tests lower this, since a full list takes 100 GB.
   pub readonly size: Size = 0,
   trend: Trend = Trend {},
-  vacancies: ProofOnly<List<u32>> = proof_only([]),
+  vacancies: ProofOnly<List<u32>> = proof_only([]),  // The slots that `vacant` leads to.
 }
+  // The blocks hold each item once, and the labels rise from the first item to the last.
   claim @ring.is_tidy() and @ring.is_ordered() and @size == @ring.ranks.count
   claim vacancies_agree(@ring, @vacant, @vacancies)
   claim @size + @vacancies.size < @ring.nodes.size <= @last_slot + 1
@@ -277,6 +280,7 @@ pub simd fn OrderedList.insert(edit self, place: Place, report: fn(Relabeling)) 
     }
   }
 
+  // No other item is relabeled if there was a free label, and otherwise as few as the rule allows.
   claim if succeeds {
     @has_used_free_labels(was, index, 1) and @has_spread_least(was, index, 1)
   }
