@@ -112,8 +112,8 @@ The arithmetic in spacing.stet has proofs of its own. Labels are found in a gap 
 enough, the masks give the smallest sparse range for a count, and the labels that spread those items
 rise evenly inside it.
 
-The proofs take it that you use an Item only with the list that it came from. One from another list
-is refused, or else is taken for the item that has the same slot and generation.
+No proof ties an Item to its list. One from another list is refused, or else is taken for the item
+that has the same slot and generation.
 
 ## What's only tested
 - **Relabelings are few on average.** O(log n) is the usual result for this method, and isn't proved
