@@ -20,10 +20,20 @@ import ./spacing {
 pub type Label = distinct u64
 
 // The high half of the word.
-pub fn Label.group(self) -> u32 { u32(u64(self) >> position_bits) }
+pub fn Label.group(self) -> u32 {
+  claim never panics
+  claim terminates
+
+  u32(u64(self) >> position_bits)
+}
 
 // The low half of the word, which orders the items of one group.
-pub fn Label.position(self) -> u32 { u32.wrap(u64(self)) }
+pub fn Label.position(self) -> u32 {
+  claim never panics
+  claim terminates
+
+  u32.wrap(u64(self))
+}
 
 // Comparing whole words is the same as comparing groups, and then positions.
 claim every a: Label {
@@ -108,6 +118,7 @@ pub fn OrderedList.new() -> OrderedList {
   claim result.size == 0 and result.slots_left() == (1 << 32) - 1
   claim every item: Item { result.index_of(item) == -1 }
   claim never panics
+  claim terminates
 
   OrderedList {}
 }
@@ -115,6 +126,7 @@ pub fn OrderedList.new() -> OrderedList {
 pub fn OrderedList.has(self, item: Item) -> Bool {
   claim result == (@index_of(item) >= 0) and -1 <= @index_of(item) < @size
   claim never panics
+  claim terminates
 
   @ring.nodes.get(item.slot) is some(node)
     and node.generation == item.generation
@@ -130,6 +142,7 @@ pub fn OrderedList.label(self, item: Item) -> Label fails Refusal {
   }
 
   claim never panics
+  claim terminates
 
   Label(@node(item).label)
 }
@@ -143,6 +156,7 @@ pub fn OrderedList.precedes(self, a: Item, b: Item) -> Bool fails Refusal {
   }
 
   claim never panics
+  claim terminates
 
   @label(a) < @label(b)
 }
@@ -150,6 +164,7 @@ pub fn OrderedList.precedes(self, a: Item, b: Item) -> Bool fails Refusal {
 pub fn OrderedList.first(self) -> Item? {
   claim @is_at(result, 0)
   claim never panics
+  claim terminates
 
   @ring.item_ahead(@ring.front())
 }
@@ -157,6 +172,7 @@ pub fn OrderedList.first(self) -> Item? {
 pub fn OrderedList.last(self) -> Item? {
   claim @is_at(result, @size - 1)
   claim never panics
+  claim terminates
 
   @ring.item_behind(@ring.back())
 }
@@ -170,6 +186,7 @@ pub inline fn OrderedList.next(self, item: Item) -> Item? fails Refusal {
   }
 
   claim never panics
+  claim terminates
 
   at = @locate(item)
   @prefetch_items(at.block, at.index + 2, @ring.blocks[at.block].next)
@@ -189,6 +206,7 @@ pub inline fn OrderedList.previous(self, item: Item) -> Item? fails Refusal {
   }
 
   claim never panics
+  claim terminates
 
   at = @locate(item)
   @prefetch_items(at.block, at.index - 1 - lookahead, @ring.blocks[at.block].previous)
@@ -199,6 +217,7 @@ pub inline fn OrderedList.previous(self, item: Item) -> Item? fails Refusal {
 pub fn OrderedList.items(self) -> Items {
   claim result.list == self and result.index() == 0
   claim never panics
+  claim terminates
 
   proof leaving_agrees(@ring)
   Leaving { block, slot } = @ring.leaving
