@@ -10,6 +10,12 @@
   power that lets 64 bits label every item that a 32-bit slot number can name.
 - **Does a move count as relabeling?** An item can't pass another and keep its label. So "nothing is
   relabeled while a free label exists" is taken to be about the items that stay where they are.
+- **Which side of a move should be relabeled?** Here it's always the run, so moving 500,000 items
+  past one makes 500,000 reports. Relabeling the item that's passed would make one, but would change
+  the label of an item that the caller didn't move.
+- **Should a list refuse another list's Item?** The spec doesn't say. Here the first items of two new
+  lists are equal, so `b.remove(item_of_a)` removes b's own, with no error. Refusing it would need an
+  id in every Item, which the caller would give to `new`. That wouldn't tell a list from its copy.
 
 ## Rules that must always hold
 1. Comparing two current labels always agrees with the list's order.

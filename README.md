@@ -48,7 +48,8 @@ demo/main.stet is a small layer panel. Build and run it with
   old one.
 - **Items.** The list holds no values. Keep yours in a Map whose keys are Items, or in a List that's
   indexed by `item.slot`. Nothing ties an Item to one list, so use it only with the one that it came
-  from.
+  from. Another list may take it for one of its own, and remove or move that. If you undo by going
+  back to a copy of the list, drop the Items that were made since, because new ones may equal them.
 - **Failures.** A call fails with `:unknown_item` for a removed item, `:backward_run` if `last` comes
   before `first`, `:place_inside_run`, or `:full` once 2^32 - 1 slots are used up. It then changes
   nothing and reports nothing.
@@ -59,7 +60,8 @@ numbers, which keep the order. That's 20 in all if you only add at the ends, and
 block is as empty as it can get. The list never shrinks.
 
 Comparing and removing take constant time. An insertion relabels O(log n) items on average, though a
-rare one can relabel most of the list. Moving a run costs about as much as inserting its items. To go
+rare one can relabel most of the list. Moving a run costs about as much as inserting its items,
+however short the move. So to take a long run past a few items, move those few instead. To go
 through a long list, use `items()`, which is quicker than calling `next` again and again.
 
 These times are from one machine, for a caller that saves every label, and on a large list they're
@@ -94,9 +96,10 @@ These hold for every list and every sequence of calls. The claims are on the cal
   labels. So a saved copy is current once the call's reports have been applied to it. This proof stops
   at `announce`, a two-line helper that lists each report for the proofs. That it also calls your
   `report`, and that nothing else does, is only tested.
-- **Spreading stays local.** When there's no gap, nothing is relabeled outside the smallest aligned
-  range that holds the label before the place and has more than count × count labels, where count is
-  the number of its items and those that are arriving.
+- **Spreading stays local.** When there's no gap, an item keeps its label unless it's moved, or is in
+  the smallest aligned range that holds the label before the place and is sparse enough. Such a range
+  has more than count × count labels, where count is the number of its items and those that are
+  arriving.
 - **Items stay where you put them.** An insertion, a move or a removal does just that to the order,
   however blocks are split, merged or tidied later. No item is lost or doubled, and a removed one is
   never in the list again. `has`, `size`, `first`, `last`, `next`, `previous` and `items()` all give
@@ -106,7 +109,8 @@ These hold for every list and every sequence of calls. The claims are on the cal
 - **No call panics or loops forever,** unless memory runs out. For `insert` and the moves, that's
   proved for a `report` that only stores what it's given, in proved.stet. What yours does is up to
   you. A build still keeps about 65 run-time checks on indexes and sums, which `stet add` mentions.
-  Those are what's proved never to fail.
+  Those are what's proved never to fail. But an importer's `must not panic` still counts them, and
+  refuses these calls, so use `must only panic explicitly`.
 
 The arithmetic in spacing.stet has proofs of its own. Labels are found in a gap exactly when it has
 enough, the masks give the smallest sparse range for a count, and the labels that spread those items
@@ -117,8 +121,8 @@ that has the same slot and generation.
 
 ## What's only tested
 - **Relabelings are few on average.** O(log n) is the usual result for this method, and isn't proved
-  here. Nor is it proved that the list spreads items evenly over the whole of the smallest range, and
-  not over less. model.tests checks that after every step, and test/scale.stet limits the count of
+  here. Nor is it proved that a spread's new labels stay inside the smallest range and fill it
+  evenly. model.tests checks that after every step, and test/scale.stet limits the count of
   relabelings over a million calls of each workload.
 - **Which free label or slot an item gets.** Generated edits have to give the same slots, labels and
   reports as the simpler linked list in linked.tests, and so does the outline above.
