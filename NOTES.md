@@ -1,21 +1,7 @@
 # Notes
 
 ## Open questions about the spec
-- **Is a group a thing of its own?** The spec gives each item "a word holding a group label and a
-  position label". Here those are the high and low 32 bits of one number, and a group is just the
-  items that share the high half. The textbook design, which splits a group when it reaches a size
-  limit, would relabel while a free label exists, and the spec forbids that.
-- **How sparse is "sparse enough"?** The spec doesn't say. Here a range is sparse enough for n items,
-  counting those that are arriving, if it has more than n × n labels. That's the strictest such
-  power that lets 64 bits label every item that a 32-bit slot number can name.
-- **Does a move count as relabeling?** An item can't pass another and keep its label. So "nothing is
-  relabeled while a free label exists" is taken to be about the items that stay where they are.
-- **Which side of a move should be relabeled?** Here it's always the run, so moving 500,000 items
-  past one makes 500,000 reports. Relabeling the item that's passed would make one, but would change
-  the label of an item that the caller didn't move.
-- **Should a list refuse another list's Item?** The spec doesn't say. Here the first items of two new
-  lists are equal, so `b.remove(item_of_a)` removes b's own, with no error. Refusing it would need an
-  id in every Item, which the caller would give to `new`. That wouldn't tell a list from its copy.
+None.
 
 ## Rules that must always hold
 1. Comparing two current labels always agrees with the list's order.
@@ -28,8 +14,19 @@
 5. My items stay in the order that I put them in. None is lost or doubled, and a removed one is never
    mistaken for another.
 6. A call that's refused changes nothing and reports nothing.
+7. Reopening a list's current labels, in any order, gives the same order with exactly the same
+   labels, and reports nothing.
+8. Whatever labels I reopen, each record is in the list once, and my saved labels match the list's
+   once I've applied the reports. Records go by label, lowest first, and those with none come last.
+   Ties stay in the order given. All these rules then hold for that list too.
 
 ## Other rules
+- A group is the word's high half, and nothing more: the items that share those 32 bits.
+- A range is sparse enough for n items, counting those that are arriving, if it has more than n × n
+  labels.
+- A moved item's own label may change though there's room. Rule 2 is about the items that stay.
+- A move relabels the run, and not the items that it passes.
+- A list needn't recognize another list's Item, and README.md has to warn of that.
 - The range that's spread is the one around the label just before the insertion point. At the front of
   the list, it's the one that starts at 0.
 - If a call has more than one thing wrong, `unknown_item` comes first, and then `backward_run`
@@ -37,3 +34,20 @@
 - An item that's put at either end goes one group past its neighbor, while there's plenty of room.
   Otherwise, which free label an item gets isn't promised, but the same calls give the same labels.
 - No item's label is ever 0, so a caller can use 0 to mean that it has none.
+
+### Reopening
+- Any 64-bit word is accepted, and 0 means no label. More records than a list can hold are refused as
+  `full`. The items are new ones.
+- The first record given with a label is its holder. Its repeats need labels between it and the next
+  higher saved label. The unlabeled records need labels at the end, where they share the room with
+  any repeats of the highest label.
+- If each such place has a free label for every record that needs one, every holder keeps its label,
+  however close together they are. The newcomers leave room between them, as a moved run does.
+- The places that have room are filled first. Then the crowded ones are mended, each as if its
+  records arrived together just after the holder. So a spread counts the records that have labels by
+  then, and a place that an earlier spread has made room in needs none of its own. They're mended
+  from the lowest up, but that order isn't promised.
+- A record is reported exactly when it ends with another label than the one given: once, from the
+  given label to the final one, with its index among the records.
+- It costs about as much as sorting the labels, however they repeat or crowd. The list takes no more
+  memory than one built by insertions.
