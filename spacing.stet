@@ -20,6 +20,14 @@ pub spec fn Spacing.label(self, index: Int) -> Int {
   @first + index * @step
 }
 
+// The same, for code.
+pub fn Spacing.at(self, index: Size) -> u64 {
+  proved require @lies_within(index + 1, 0, max_label)
+  claim result == @label(index)
+
+  @first + u64(index) * @step
+}
+
 // Whether the labels for count items rise, and all lie above `below` and no higher than `top`.
 pub spec fn Spacing.lies_within(self, count: Int, below: Int, top: Int) -> Bool {
   @step >= 1 and below < @first and @first + (count - 1) * @step <= top
