@@ -11,6 +11,7 @@ part labels, layout, ordering, promises, ranks, ring
 part proofs/layout, proofs/ordering, proofs/promises, proofs/ranks
 
 import ./block { Block, Fill, capacity }
+import ./mending { mend }
 import ./spacing {
   Count, Gap, Heading, Range, Spacing, Streak, labels_rise, max_label, position_bits, sparse_range,
 }
@@ -121,6 +122,29 @@ pub fn OrderedList.new() -> OrderedList {
   claim terminates
 
   OrderedList {}
+}
+
+// Makes a list from one saved label for each record, where 0 means none, and returns it with each
+// record's item. Records go by label and the unlabeled come last, with ties in the order given.
+//
+// It calls report once for each record that ends with another label, with the record's index.
+pub fn OrderedList.reopen(saved: [Label], report: fn(Size, Relabeling)) -> (OrderedList, List<Item>)
+    fails Refusal {
+  if saved.size > u32.max_value() { fail :full }
+
+  records = records_in_order(saved)
+  labels = mend(records.map(record => u64(saved[record])))
+  var list = OrderedList.new(), items = List.filled(saved.size, Item { slot: ends, generation: 0 })
+  for index, record in records { items[record] = list.append(labels[index]) }
+
+  for record, item in items {
+    change = Relabeling { item, from: saved[record], to: list.label(item) }
+    if change.from != change.to {
+      announce(change, made => report(record, made), edit list.ring.reports)
+    }
+  }
+
+  (list, items)
 }
 
 pub fn OrderedList.has(self, item: Item) -> Bool {
@@ -451,6 +475,23 @@ pub fn OrderedList.move(edit self, item: Item, place: Place, report: fn(Relabeli
   claim @has_reported(was)
 
   @move_run(item, item, place, report)
+}
+
+// Returns the records' indexes in the order that a reopened list has them.
+fn records_in_order(saved: [Label]) -> List<u32> {
+  var records = List.filled_by(saved.size, record => u32(record))
+  records.sort_by(record => u64(saved[record]) -% 1)  // That puts 0 after the highest label.
+  records
+}
+
+// Adds an item at the end, with a label that's higher than any other.
+fn OrderedList.append(edit self, label: u64) -> Item {
+  at = @ring.back()
+  slot = @new_slot()
+  @size += 1
+  @ring.add_slot(at, slot)
+  @ring.nodes[slot].label = label
+  @ring.item_in(slot)
 }
 
 fn OrderedList.node(self, item: Item) -> read Node {

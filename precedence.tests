@@ -523,3 +523,86 @@ test "a list whose only item has been removed is empty" {
   twins.insert(0, each(true, false))
   twins.expect_alike()
 }
+
+// A reopened list, with each report as the record's index and its old and new labels.
+data Reopened { list: OrderedList, items: List<Item>, reports: List<(Int, u64, u64)> }
+
+fn reopened(words: [u64]) -> Reopened {
+  var changes = List<(Int, Relabeling)>()
+  (list, items) = OrderedList.reopen(words.map(word => Label(word)), (record, change) => {
+    changes.push((record, change))
+  })
+
+  expect changes.all(((record, change)) => change.item == items[record])
+  reports = changes.map(((record, change)) => (record, u64(change.from), u64(change.to)))
+  Reopened { list, items, reports }
+}
+
+// The records' indexes, in the list's order.
+fn Reopened.order(self) -> List<Int> { @list.items().filter_map(item => @items.find(item)) }
+
+test "distinct labels are reopened in their order, and the list takes insertions" {
+  var opened = reopened([300, 100, 200])
+  expect opened.order() == [1, 2, 0] and opened.list.labels() == [100, 200, 300]
+  expect opened.reports.is_empty()
+
+  item = opened.list.insert(:after(opened.items[1]), no_report)
+  expect 100 < opened.list.label(item) < 200
+}
+
+test "reopening no labels gives an empty list that takes insertions" {
+  var opened = reopened([])
+  expect opened.items.is_empty() and opened.list.state() == OrderedList.new().state()
+  item = opened.list.insert(:last, no_report)
+  expect opened.list.items().list() == [item]
+}
+
+test "repeats take the free labels after their holder, even with none to spare" {
+  opened = reopened([10, 10, 10, 13])
+  expect opened.order() == [0, 1, 2, 3] and opened.list.labels() == [10, 11, 12, 13]
+  expect opened.reports == [(1, 10, 11), (2, 10, 12)]
+}
+
+test "a repeat with no room spreads only the smallest sparse range" {
+  opened = reopened([50, 100, 100, 101, 500])
+  expect opened.order() == [0, 1, 2, 3, 4] and opened.list.labels() == [50, 99, 104, 109, 500]
+  expect opened.reports == [(1, 100, 99), (2, 100, 104), (3, 101, 109)]
+}
+
+test "a record that a spread leaves with its saved label isn't reported" {
+  holder = reopened([99, 99, 100])
+  expect holder.list.labels() == [99, 104, 109] and holder.reports == [(1, 99, 104), (2, 100, 109)]
+
+  repeat = reopened([11, 11, 11, 12])
+  expect repeat.list.labels() == [4, 11, 18, 25]
+  expect repeat.reports == [(0, 11, 4), (2, 11, 18), (3, 12, 25)]
+}
+
+test "unlabeled records come last, after the highest label's repeats" {
+  opened = reopened([0, 70, 0, 70])
+  labels = opened.list.labels()
+  expect opened.order() == [1, 3, 0, 2] and labels[0] == 70
+  expect opened.reports == [(0, 0, labels[2]), (2, 0, labels[3]), (3, 70, labels[1])]
+}
+
+test "the lowest and highest labels reopen, and an insertion at each end goes where it's put" {
+  var opened = reopened([max_label, 1])
+  expect opened.reports.is_empty()
+
+  first = opened.list.insert(:first, _ => {})
+  last = opened.list.insert(:last, _ => {})
+  expect opened.list.items().list() == [first, opened.items[1], opened.items[0], last]
+  expect opened.list.labels() == [2, 5, max_label - 5, max_label - 2]
+}
+
+test "a record that comes after the highest word is spread below it" {
+  opened = reopened([7, max_label, each(max_label, 0)])
+  expect opened.order() == [0, 1, 2] and opened.list.labels() == [7, max_label - 5, max_label - 2]
+  expect opened.reports.map(report => report.0) == [1, 2]
+}
+
+test "a reopened list has the blocks of one that was built by appending" {
+  opened = reopened(List.filled_by(3 * capacity, index => u64(index / 2)))
+  expect opened.list.ring.block_sizes() == [capacity, capacity, capacity]
+  opened.list.ring.expect_sound()
+}
