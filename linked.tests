@@ -29,6 +29,34 @@ pub fn Linked.with_labels(labels: [u64]) -> Linked {
   list
 }
 
+// Reopens the slow way, from saved labels that are in the list's order. The holders go in first,
+// and then each place's newcomers arrive as a run: where there's room, and then where there isn't.
+pub fn Linked.reopened(saved: [u64]) -> Linked {
+  held = Set.of(saved.filter(label => label != 0)).keys()
+  var list = Linked.with_labels(held), crowded = List<(u32, Count)>()
+  for place, label in [u64(0)] + held {
+    repeats = if place == 0 { 0 } else { saved.count(other => other == label) - 1 }
+    unlabeled = if place == held.size { saved.count(other => other == 0) } else { 0 }
+    count = Count.of(u64(repeats + unlabeled)) else continue
+    top = if held.get(place) is some(next) { next - 1 } else { max_label }
+    holder = u32(place)
+    if top - label >= count { list.add_run(holder, count) } else { crowded.push((holder, count)) }
+  }
+
+  for (holder, count) in crowded { list.add_run(holder, count) }
+  list
+}
+
+pub fn Linked.labels(self) -> List<u64> {
+  var labels = List<u64>(), slot = @next(ends)
+  while slot != ends {
+    labels.push(@label(slot))
+    slot = @next(slot)
+  }
+
+  labels
+}
+
 pub fn Linked.label(self, slot: u32) -> u64 { @nodes[slot].label }
 pub fn Linked.next(self, slot: u32) -> u32 { @nodes[slot].next }
 pub fn Linked.previous(self, slot: u32) -> u32 { @nodes[slot].previous }
@@ -59,6 +87,16 @@ pub fn Linked.move_after(edit self, first: u32, last: u32, previous: u32) {
   }
 
   @link(@previous(first), @next(last))
+  @put(Run { first, last, count }, previous)
+}
+
+// Puts new items after `previous`, together, and as no part of a streak.
+fn Linked.add_run(edit self, previous: u32, count: Count) {
+  first = u32(@nodes.size)
+  last = first + u32(count) - 1
+  @nodes.grow_to(Int(last) + 1, Node {})
+  for slot in first..last { @link(slot, slot + 1) }
+  @latest = none
   @put(Run { first, last, count }, previous)
 }
 

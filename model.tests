@@ -1,5 +1,6 @@
 // A plain version of the list, which checks every rule in NOTES.md after each call. It uses only
 // what a caller can, and does its arithmetic by division and not by masks.
+import random
 import ./precedence { Item, Label, OrderedList, Place, Refusal, Relabeling }
 
 const label_count: i128 = 1 << 64
@@ -31,6 +32,42 @@ pub fn Checked.new(take list: OrderedList, slots: Int = (1 << 32) - 1) -> Checke
   var saved = Map<Item, Label>()
   for item in order { saved[item] = list.label(item) }
   Checked { list, order, saved, slots }
+}
+
+// Reopens a list from one saved word for each record.
+pub fn Checked.reopen(words: [u64]) -> Checked {
+  var changes = List<Relabeling>(), reported = List<Int>()
+  (list, items) = OrderedList.reopen(words.map(word => Label(word)), (record, change) => {
+    reported.push(record)
+    changes.push(change)
+  })
+
+  expect items.size == words.size and Set.of(items).size == items.size
+  expect reported.map(record => items[record]) == changes.map(change => change.item)
+
+  records = records_by_label(words)
+  order = records.map(record => items[record])
+  var checked = Checked { list, order, saved: Map(), slots: (1 << 32) - 1 }
+  for record, item in items { checked.saved[item] = Label(words[record]) }
+  checked.apply(changes)
+  checked.expect_agreement()
+  checked.expect_least_mending(records.map(record => i128(words[record])))
+  checked
+}
+
+// Saves the labels of the items in a shuffled order, and goes on with the list that they reopen.
+pub fn Checked.restart(edit self, seed: u32) {
+  var items = copy @order, rng = random.new(seed)
+  rng.shuffle(edit items)
+  (list, new_items) = OrderedList.reopen(items.map(item => @saved[item]), (record, change) => {
+    panic("record {record} had a current label, but there was {change}")
+  })
+
+  var reopened = Checked.new(list)
+  expect reopened.order == @order.filter_map(item => items.find(item)).map(at => new_items[at])
+  expect reopened.words(reopened.order) == @words(@order)
+  reopened.expect_agreement()
+  self = reopened
 }
 
 pub fn Checked.take_step(edit self, step: Step) {
@@ -181,6 +218,41 @@ fn Checked.expect_least_relabeling(edit self, before: [i128], at: Int, after: [i
 
     size *= 2
   }
+}
+
+// The records' indexes, by rising label and then with none, and otherwise as they were given.
+pub fn records_by_label(words: [u64]) -> List<Int> {
+  var records = List<Int>()
+  for label in Set.of(words.filter(word => word != 0)).keys().sorted() + [0] {
+    for record, word in words {
+      if word == label { records.push(record) }
+    }
+  }
+
+  records
+}
+
+// The list has just been reopened, and `given` has its items' saved labels, in its order.
+fn Checked.expect_least_mending(edit self, given: [i128]) {
+  after = @words(@order)
+  var held = List<i128>(), starts = List<Int>()
+  for at, label in given {
+    if label != 0 and not held.has(label) {
+      held.push(label)
+      starts.push(at)
+    }
+  }
+
+  var wanting = List<Int>(), is_crowded = false
+  for place, label in held {
+    newcomers = (starts.get(place + 1) else given.size) - starts[place] - 1
+    free = (held.get(place + 1) else label_count) - label - 1
+    if newcomers > 0 { wanting.push(place) }
+    if newcomers > free { is_crowded = true }
+  }
+
+  if not is_crowded { expect starts.map(at => after[at]) == held }
+  if wanting is [place] { @expect_least_relabeling(held, place + 1, after) }
 }
 
 // The labels are in the range, equally far apart, and about as far apart as it allows.

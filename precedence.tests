@@ -1,6 +1,6 @@
 import random
 import ./linked { Change, Linked }
-import ./model { Checked, Spot, Step }
+import ./model { Checked, Spot, Step, records_by_label }
 
 // Builds a list whose items have these labels, to reach crowds that would take billions of calls.
 fn list_with(labels: [u64]) -> OrderedList {
@@ -605,4 +605,59 @@ test "a reopened list has the blocks of one that was built by appending" {
   opened = reopened(List.filled_by(3 * capacity, index => u64(index / 2)))
   expect opened.list.ring.block_sizes() == [capacity, capacity, capacity]
   opened.list.ring.expect_sound()
+}
+
+// Checks a reopening against the plain version and the linked one.
+fn checked_reopening(words: [u64]) -> Checked {
+  checked = Checked.reopen(words)
+  linked = Linked.reopened(records_by_label(words).map(record => words[record]))
+  expect checked.list.labels() == linked.labels()
+  checked
+}
+
+// A record's saved label, which is likely to meet another's.
+type Saved = missing | anywhere(u64) | in_crowd(u8)
+
+fn Saved.word(self, crowd: Crowd) -> u64 {
+  match self {
+    :missing => 0
+    :anywhere(word) => word
+    :in_crowd(offset) => crowd.start + u64(offset % 12)
+  }
+}
+
+test "a reopened list agrees with the other versions" (
+  crowd: Crowd,
+  records: List<Saved>,
+  steps: List<Step>,
+  seed: u32,
+) {
+  var checked = checked_reopening(records.map(saved => saved.word(crowd)))
+  for step in steps { checked.take_step(step) }
+  checked.restart(seed)
+  for step in steps { checked.take_step(step) }
+}
+
+test "every five records from a few close labels reopen as in the other versions" {
+  start = each(u64(1), (1 << 63) - 2, max_label - 4)
+  choices = [0, start, start + 1, start + 4]
+  for digits in 0..4.pow(5) {
+    _ = checked_reopening(List.filled_by(5, record => choices[digits / 4.pow(record) % 4]))
+  }
+}
+
+// Generated lists are too short for one spread to run into another.
+test "records that crowd many places reopen as in the other versions" (seed: u32, crowd: Crowd) {
+  var rng = random.new(seed), words = List<u64>()
+  width = 1 << rng.between(2, 14)
+  for _ in 0..rng.between(1, 12) {
+    offset = u64(rng.below(width))
+    word = if crowd == :back { max_label - offset } else { crowd.start - 1 + offset }
+    words.grow_by(rng.between(1, 1 << rng.below(6)), word)
+    if rng.chance(0.7) { words.push(word +% u64(rng.between(1, 3))) }
+  }
+
+  rng.shuffle(edit words)
+  var checked = checked_reopening(words)
+  checked.restart(seed)
 }
