@@ -1,0 +1,140 @@
+// Reopens a million records whose labels repeat or crowd in various ways. It fails if their order
+// or a saved label is wrong, or if reopening is slow, and prints the times.
+import precedence { Item, Label, OrderedList, Place }
+import random
+
+const size = 1_000_000
+
+// The gate's build isn't optimized, and may run on a busy machine. So this only catches a cost that
+// grows much faster than sorting's.
+const time_limit = 10s
+
+type Pattern =
+  | shuffled  // 1 to a million.
+  | unlabeled
+  | all_fives
+  | pairs      // 1, 1, 2, 2 and so on.
+  | top_pairs  // The same, down from the highest word.
+  | highest    // All have the highest word.
+  | knots      // Each three are a crowded place, with room around it.
+  | growing    // Each label has one more repeat than the one before, so spreads keep running out.
+  | scattered  // Random labels, which often repeat.
+
+fn words_of(pattern: Pattern) -> List<u64> {
+  var rng = random.new(1)
+  var words = List.filled_by(size, record => match pattern {
+    :shuffled => u64(record + 1)
+    :unlabeled => 0
+    :all_fives => 5
+    :pairs => u64(record / 2 + 1)
+    :top_pairs => u64.max_value() - u64(record / 2)
+    :highest => u64.max_value()
+    :knots => u64(record / 3 * 64 + 1 + record % 3 / 2)
+    :growing => u64((2 * record).isqrt().pow(2) + 1)
+    :scattered => u64(rng.below(size))
+  })
+
+  if pattern == :shuffled { rng.shuffle(edit words) }
+  words
+}
+
+fn main() {
+  for pattern in Pattern.all {
+    var caller = Caller.reopen(words_of(pattern))
+    Console.print("{pattern}: {caller.reports} reports in {caller.time.ms()} ms")
+    match pattern {
+      :shuffled => check_dense(edit caller)
+      :unlabeled => check_roomy(edit caller, size)
+      :all_fives => check_roomy(edit caller, size - 1)
+      :pairs | :top_pairs | :highest | :knots | :growing | :scattered => check_restart(caller)
+    }
+  }
+
+  check_growth(:shuffled, :first)
+  check_growth(:top_pairs, :last)
+}
+
+fn check_dense(edit caller: Caller) {
+  if caller.reports > 0 { panic("labels that were only close together were changed") }
+  caller.insert(:after(caller.list.first() else panic("the list has a million items")))
+  if not caller.is_in_step() { panic("the saved labels are wrong after an insertion") }
+}
+
+fn check_roomy(edit caller: Caller, reports: Int) {
+  if caller.reports != reports { panic("there were {caller.reports} reports") }
+  for item in caller.list.items().list() { caller.insert(:after(item)) }
+  if caller.reports != reports { panic("the newcomers left no room between them") }
+}
+
+fn check_restart(caller: Caller) {
+  again = Caller.reopen(caller.list.items().map(item => u64(caller.saved[item.slot])))
+  if again.reports > 0 { panic("reopening a list's current labels changed some") }
+}
+
+// Relabelings have to stay few on average, even at an end that has no labels left beyond it.
+fn check_growth(pattern: Pattern, place: Place) {
+  var caller = Caller.reopen(words_of(pattern))
+  before = caller.reports
+  for _ in 0..size { caller.insert(place) }
+  if not caller.is_in_step() {
+    panic("the saved labels are wrong after adding to {pattern}")
+  }
+
+  if caller.reports - before > 20 * size {
+    panic("adding to {pattern} caused {caller.reports - before} relabelings")
+  }
+}
+
+// A caller that keeps a copy of every label, by slot.
+type Caller { list: OrderedList, saved: List<Label>, reports: Int, time: Duration }
+
+fn Caller.reopen(words: [u64]) -> Caller {
+  var labels = words.map(word => Label(word)), reports = 0
+  start = Clock.monotonic()
+  (list, items) = OrderedList.reopen(words.map(word => Label(word)), (record, change) => {
+    given = Label(words[record])
+    if labels[record] != given or change.from != given or change.to == given {
+      panic("record {record} shouldn't have had the report {change}")
+    }
+
+    labels[record] = change.to
+    reports += 1
+  })
+
+  time = Clock.monotonic() - start
+  if time > time_limit { panic("reopening took {time}") }
+  if list.items().list() != in_order(items, words) { panic("the records are out of order") }
+
+  var saved = List.filled(size + 1, Label(0))
+  for record, item in items { saved[item.slot] = labels[record] }
+  caller = Caller { list, saved, reports, time }
+  if not caller.is_in_step() { panic("the saved labels are wrong after reopening") }
+  caller
+}
+
+fn in_order(items: [Item], words: [u64]) -> List<Item> {
+  keys = List.filled_by(size, record => (words[record] == 0, words[record], record))
+  keys.sorted().map(((_, _, record)) => items[record])
+}
+
+fn Caller.insert(edit self, place: Place) {
+  item = @list.insert(place, change => {
+    @saved[change.item.slot] = change.to
+    @reports += 1
+  })
+
+  @saved.grow_to(Int(item.slot) + 1, Label(0))
+  @saved[item.slot] = @list.label(item)
+}
+
+// Whether every saved label is current, and they rise from the first item to the last.
+fn Caller.is_in_step(self) -> Bool {
+  var previous = Label(0)
+  for item in @list.items() {
+    label = @saved[item.slot]
+    if label != @list.label(item) or label <= previous { return false }
+    previous = label
+  }
+
+  true
+}
