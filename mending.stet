@@ -5,16 +5,82 @@
 // record with each label is its holder, and those from there to the next holder are newcomers at
 // its place.
 
-import ./spacing { Count, Gap, max_label, sparse_range }
+part proofs/mending
+
+import ./spacing { Count, Gap, Spacing, labels_rise, max_label, sparse_range }
 
 // A record that has a label, and its index in the row.
 data Placed { index: Size, label: u64 }
 
+// Whether the labels rise, and none is 0.
+pub spec fn are_rising(labels: [u64]) -> Bool {
+  every b in 0..labels.size {
+    labels[b] > 0 and every a in 0..b { labels[a] < labels[b] }
+  }
+}
+
+// Whether the record at this index has a label that's higher than any before it.
+pub spec fn is_holder(saved: [u64], index: Int) -> Bool {
+  0 <= index < saved.size and saved[index] > 0 and every k in 0..index { saved[k] < saved[index] }
+}
+
+// Whether each holder has a free label for every newcomer before the next holder, or the end.
+pub spec fn has_room_everywhere(saved: [u64]) -> Bool {
+  every a in 0..saved.size {
+    if is_holder(saved, a) {
+      max_label - saved[a] >= saved.size - 1 - a and every b in a..saved.size {
+        if is_holder(saved, b) { saved[b] - saved[a] >= b - a }
+      }
+    }
+  }
+}
+
+// Whether the indexes and the labels both rise, within a row of this size.
+spec fn are_in_order(placed: [Placed], size: Int) -> Bool {
+  every b in 0..placed.size {
+    placed[b].label > 0 and placed[b].index < size and every a in 0..b {
+      placed[a].index < placed[b].index and placed[a].label < placed[b].label
+    }
+  }
+}
+
+// Whether the later labels rise on from the earlier ones.
+spec fn labels_follow(earlier: [u64], later: [Placed]) -> Bool {
+  every b in 0..later.size {
+    (earlier.last() else 0) < later[b].label and every a in 0..b { later[a].label < later[b].label }
+  }
+}
+
+// Whether the first `size` records have all been placed, and the holders have kept their labels.
+spec fn keeps_holders(placed: [Placed], saved: [u64], size: Int) -> Bool {
+  placed.size == size <= saved.size and every k in 0..size {
+    placed[k].index == k and if is_holder(saved, k) { placed[k].label == saved[k] }
+  }
+}
+
 // Returns a label for each record in the row.
 pub fn mend(saved: [u64]) -> List<u64> {
+  proved require saved.size < 1 << 32 and every label in saved { label == 0 or saved[0] > 0 }
+  claim result.size == saved.size and are_rising(result)
+  claim if has_room_everywhere(saved) {
+    every k in 0..saved.size {
+      if is_holder(saved, k) { result[k] == saved[k] }
+    }
+  }
+
   // Places that have room are filled first, since a spread nearby could take that room away.
   var placed = place_where_free(saved), labels = List<u64>()
+  spec free = placed
   for at in 0..placed.size {
+    invariant placed.size == free.size
+      and every k in 0..placed.size { placed[k].index == free[k].index }
+    invariant are_rising(labels) and labels_follow(labels, placed[at..])
+    invariant labels.size == if at == 0 { 0 } else { free[at - 1].index + 1 }
+    invariant if has_room_everywhere(saved) {
+      placed == free and labels.size == at and every k in 0..at { labels[k] == free[k].label }
+    }
+
+    proof indexes_leave_room(free, saved.size, at)
     waiting = placed[at].index - labels.size
     if waiting > 0 { arrive(edit labels, Count(waiting), edit placed[at..]) }
     labels.push(placed[at].label)
@@ -29,10 +95,31 @@ pub fn mend(saved: [u64]) -> List<u64> {
 
 // Returns the holders, and the newcomers at each place that has a free label for all of its own.
 fn place_where_free(saved: [u64]) -> List<Placed> {
+  proved require saved.size < 1 << 32 and every label in saved { label == 0 or saved[0] > 0 }
+  claim are_in_order(result, saved.size)
+  claim if has_room_everywhere(saved) { keeps_holders(result, saved, saved.size) }
+
   var placed = List<Placed>(), start = 0, below: u64 = 0
   loop {
+    invariant 0 <= start <= saved.size and are_in_order(placed, start)
+    invariant every k in 0..placed.size { placed[k].label <= below }
+    invariant if start == 0 {
+      below == 0
+    } else {
+      is_holder(saved, start - 1) and below == saved[start - 1]
+    }
+
+    invariant if has_room_everywhere(saved) { keeps_holders(placed, saved, start) }
+    decreases saved.size - start
+
     var end = start
-    while end < saved.size and saved[end] <= below { end += 1 }
+    while end < saved.size and saved[end] <= below {
+      invariant start <= end <= saved.size and every k in 0..end { saved[k] <= below }
+
+      end += 1
+    }
+
+    prove end == saved.size or is_holder(saved, end)
 
     gap = gap_between(below, saved.get(end))
     if start < end and gap.fit(Count(end - start)) is some(spacing) {
@@ -50,17 +137,30 @@ fn place_where_free(saved: [u64]) -> List<Placed> {
 
 // Adds labels for the records that arrive between the earlier ones and the later, as a move would.
 fn arrive(edit earlier: List<u64>, arrivals: Count, edit later: [Placed]) {
+  spec size = (old earlier).size + arrivals
+  proved require size + later.size < 1 << 32
+  proved require are_rising(earlier) and labels_follow(earlier, later)
+  claim earlier.size == size and are_rising(earlier) and labels_follow(earlier, later)
+  claim later.size == (old later).size
+    and every k in 0..later.size { later[k].index == (old later)[k].index }
+
   below = earlier.last() else 0
 
   // An earlier spread may have made room here.
-  if gap_between(below, later.first()?.label).fit(arrivals) is some(spacing) {
-    for index in 0..Int(arrivals) { earlier.push(spacing.at(index)) }
+  gap = gap_between(below, later.first()?.label)
+  if gap.fit(arrivals) is some(spacing) {
+    proof labels_rise(spacing, arrivals, gap.below, gap.top)
+    add_labels(edit earlier, spacing, Int(arrivals))
     return
   }
 
   // The range is widened as in Ring.spread_around. It holds earlier[start..] and later[..end].
   var start = earlier.size, end = 0, count = arrivals
   loop {
+    invariant 0 <= start <= earlier.size and 0 <= end <= later.size
+    invariant count == earlier.size - start + arrivals + end
+    decreases start + later.size - end
+
     range = sparse_range(below, count)
     while start > 0 and earlier[start - 1] >= range.low { start -= 1 }
     while end < later.size and later[end].label <= range.high() { end += 1 }
@@ -70,10 +170,39 @@ fn arrive(edit earlier: List<u64>, arrivals: Count, edit later: [Placed]) {
       spacing = range.spread(count)
       first_later = Int(count) - end
       earlier.truncate(start)
-      for index in 0..first_later { earlier.push(spacing.at(index)) }
-      for index in 0..end { later[index].label = spacing.at(first_later + index) }
+      proof labels_rise(spacing, count, range.low, range.high())
+      add_labels(edit earlier, spacing, first_later)
+      for index in 0..end {
+        invariant later.size == (old later).size and every k in 0..later.size {
+          later[k].index == (old later)[k].index
+            and later[k].label
+              == if k < index { spacing.label(first_later + k) } else { Int((old later)[k].label) }
+        }
+
+        later[index].label = spacing.at(first_later + index)
+      }
+
       return
     }
+  }
+}
+
+fn add_labels(edit labels: List<u64>, spacing: Spacing, count: Size) {
+  spec was = old labels
+  proved require are_rising(labels) and spacing.lies_within(count, labels.last() else 0, max_label)
+  claim labels.size == was.size + count and are_rising(labels)
+  claim count == 0 or labels[labels.size - 1] == spacing.label(count - 1)
+
+  proof labels_rise(spacing, count, labels.last() else 0, max_label)
+  for index in 0..count {
+    invariant labels.size == was.size + index and are_rising(labels)
+    invariant if index == 0 {
+      labels == was
+    } else {
+      labels[labels.size - 1] == spacing.label(index - 1)
+    }
+
+    labels.push(spacing.at(index))
   }
 }
 

@@ -7,11 +7,11 @@
 
 pub module
 
-part labels, layout, ordering, promises, ranks, ring
+part labels, layout, ordering, promises, ranks, reopening, ring
 part proofs/layout, proofs/ordering, proofs/promises, proofs/ranks
 
 import ./block { Block, Fill, capacity }
-import ./mending { mend }
+import ./mending { are_rising, has_room_everywhere, is_holder, mend }
 import ./spacing {
   Count, Gap, Heading, Range, Spacing, Streak, labels_rise, max_label, position_bits, sparse_range,
 }
@@ -130,20 +130,30 @@ pub fn OrderedList.new() -> OrderedList {
 // It calls report once for each record that ends with another label, with the record's index.
 pub fn OrderedList.reopen(saved: [Label], report: fn(Size, Relabeling)) -> (OrderedList, List<Item>)
     fails Refusal {
-  if saved.size > u32.max_value() { fail :full }
+  claim if saved.size >= 1 << 32 { fails :full and announce never called } else { succeeds }
+  claim if succeeds { result.0.has_records(saved, result.1) }
+  claim if succeeds { result.0.has_reported_records(saved, result.1) }
 
-  records = records_in_order(saved)
-  labels = mend(records.map(record => u64(saved[record])))
-  var list = OrderedList.new(), items = List.filled(saved.size, Item { slot: ends, generation: 0 })
-  for index, record in records { items[record] = list.append(labels[index]) }
-
-  for record, item in items {
-    change = Relabeling { item, from: saved[record], to: list.label(item) }
-    if change.from != change.to {
-      announce(change, made => report(record, made), edit list.ring.reports)
+  // Holders keep their labels if every place has room, which it does for a list's own labels.
+  claim if succeeds and result.0.had_room_for_records(saved, result.1) {
+    every record in 0..saved.size {
+      if holds_label(saved, record) { result.0.word_of(result.1[record]) == u64(saved[record]) }
     }
   }
 
+  claim if succeeds and every record in 0..saved.size { holds_label(saved, record) } {
+    result.0.all_reports().size == 0
+      and every record in 0..saved.size { result.0.word_of(result.1[record]) == u64(saved[record]) }
+  }
+
+  if saved.size > u32.max_value() { fail :full }
+
+  records = records_in_order(saved)
+  row = records.map(record => u64(saved[record]))
+  labels = mend(row)
+  var (list, items) = OrderedList.with_labels(labels, records)
+  proof records_are_placed(list, saved, items, records, row, labels)
+  list.report_records(saved, items, report)
   (list, items)
 }
 
@@ -475,23 +485,6 @@ pub fn OrderedList.move(edit self, item: Item, place: Place, report: fn(Relabeli
   claim @has_reported(was)
 
   @move_run(item, item, place, report)
-}
-
-// Returns the records' indexes in the order that a reopened list has them.
-fn records_in_order(saved: [Label]) -> List<u32> {
-  var records = List.filled_by(saved.size, record => u32(record))
-  records.sort_by(record => u64(saved[record]) -% 1)  // That puts 0 after the highest label.
-  records
-}
-
-// Adds an item at the end, with a label that's higher than any other.
-fn OrderedList.append(edit self, label: u64) -> Item {
-  at = @ring.back()
-  slot = @new_slot()
-  @size += 1
-  @ring.add_slot(at, slot)
-  @ring.nodes[slot].label = label
-  @ring.item_in(slot)
 }
 
 fn OrderedList.node(self, item: Item) -> read Node {

@@ -166,6 +166,81 @@ pub proof fn copies_stay_in_step(was: OrderedList, now: OrderedList, item: Item)
   reports_are_applied(was.word_of(item), now.word_of(item), item, now.reports_since(was))
 }
 
+// Whether record a comes before record b in a list that's reopened from these labels.
+pub spec fn comes_before(saved: [Label], a: Int, b: Int) -> Bool {
+  require 0 <= a < saved.size, 0 <= b < saved.size
+
+  (x, y) = (u64(saved[a]), u64(saved[b]))
+  if x == y { a < b } else { x != 0 and (y == 0 or x < y) }
+}
+
+// Whether the record has a label, and is the first that was given with it.
+pub spec fn holds_label(saved: [Label], record: Int) -> Bool {
+  0 <= record < saved.size
+    and u64(saved[record]) != 0
+    and every earlier in 0..record { saved[earlier] != saved[record] }
+}
+
+// Whether the list is just one item for each record, in the order that their saved labels give.
+pub spec fn OrderedList.has_records(self, saved: [Label], items: [Item]) -> Bool {
+  @size == saved.size == items.size
+    and @slots_left() == (1 << 32) - 1 - @size
+    and every a in 0..saved.size {
+      @index_of(items[a]) >= 0 and every b in 0..saved.size {
+        if comes_before(saved, a, b) { @index_of(items[a]) < @index_of(items[b]) }
+      }
+    }
+}
+
+// Whether the saved labels left one for each record that's between two holders, or after the last.
+pub spec fn OrderedList.had_room_for_records(self, saved: [Label], items: [Item]) -> Bool {
+  saved.size == items.size and every a in 0..saved.size {
+    if holds_label(saved, a) {
+      (word, index) = (u64(saved[a]), @index_of(items[a]))
+      (1 << 64) - word >= @size - index and every b in 0..saved.size {
+        if holds_label(saved, b) and word < u64(saved[b]) {
+          u64(saved[b]) - word >= @index_of(items[b]) - index
+        }
+      }
+    }
+  }
+}
+
+// What `report` has been given since the list was made, in order.
+pub spec fn OrderedList.all_reports(self) -> [Relabeling] { @ring.reports }
+
+// Whether every record that has another label than its saved one has been reported, once, and
+// nothing else has.
+pub spec fn OrderedList.has_reported_records(self, saved: [Label], items: [Item]) -> Bool {
+  @are_due(@all_reports(), saved, items, saved.size)
+}
+
+// Whether these are the reports that are due for the first `count` records.
+spec fn OrderedList.are_due(
+  self,
+  reports: [Relabeling],
+  saved: [Label],
+  items: [Item],
+  count: Int,
+) -> Bool {
+  count <= saved.size == items.size
+    and (every change in reports {
+      change.from != change.to
+        and u64(change.to) == @word_of(change.item)
+        and any record in 0..count {
+          change.item == items[record] and change.from == saved[record]
+        }
+    })
+    and (every k in 0..reports.size {
+      every j in 0..k { reports[j].item != reports[k].item }
+    })
+    and every record in 0..count {
+      if @word_of(items[record]) != u64(saved[record]) {
+        any change in reports { change.item == items[record] }
+      }
+    }
+}
+
 // Whether the ring has the list's items under the same labels, and perhaps a new one with none.
 spec fn Ring.has_items_of(self, was: OrderedList) -> Bool {
   was.ring.nodes.size <= @nodes.size
