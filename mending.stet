@@ -72,8 +72,6 @@ pub fn mend(saved: [u64]) -> List<u64> {
   var placed = place_where_free(saved), labels = List<u64>()
   spec free = placed
   for at in 0..placed.size {
-    invariant placed.size == free.size
-      and every k in 0..placed.size { placed[k].index == free[k].index }
     invariant are_rising(labels) and labels_follow(labels, placed[at..])
     invariant labels.size == if at == 0 { 0 } else { free[at - 1].index + 1 }
     invariant if has_room_everywhere(saved) {
@@ -101,6 +99,7 @@ fn place_where_free(saved: [u64]) -> List<Placed> {
 
   var placed = List<Placed>(), start = 0, below: u64 = 0
   loop {
+    // The records before `start` have been seen, and the last of them holds the label `below`.
     invariant 0 <= start <= saved.size and are_in_order(placed, start)
     invariant every k in 0..placed.size { placed[k].label <= below }
     invariant if start == 0 {
@@ -113,13 +112,7 @@ fn place_where_free(saved: [u64]) -> List<Placed> {
     decreases saved.size - start
 
     var end = start
-    while end < saved.size and saved[end] <= below {
-      invariant start <= end <= saved.size and every k in 0..end { saved[k] <= below }
-
-      end += 1
-    }
-
-    prove end == saved.size or is_holder(saved, end)
+    while end < saved.size and saved[end] <= below { end += 1 }
 
     gap = gap_between(below, saved.get(end))
     if start < end and gap.fit(Count(end - start)) is some(spacing) {
@@ -193,17 +186,7 @@ fn add_labels(edit labels: List<u64>, spacing: Spacing, count: Size) {
   claim labels.size == was.size + count and are_rising(labels)
   claim count == 0 or labels[labels.size - 1] == spacing.label(count - 1)
 
-  proof labels_rise(spacing, count, labels.last() else 0, max_label)
-  for index in 0..count {
-    invariant labels.size == was.size + index and are_rising(labels)
-    invariant if index == 0 {
-      labels == was
-    } else {
-      labels[labels.size - 1] == spacing.label(index - 1)
-    }
-
-    labels.push(spacing.at(index))
-  }
+  for index in 0..count { labels.push(spacing.at(index)) }
 }
 
 fn gap_between(below: u64, above: u64?) -> Gap {

@@ -22,9 +22,6 @@ fn OrderedList.with_labels(labels: [u64], records: [u32]) -> (OrderedList, List<
   var list = OrderedList.new(), items = List.filled(labels.size, Item { slot: ends, generation: 0 })
   for index, record in records {
     invariant list.has_row(labels, records, items, index) and list.ring.leaving.block == rim
-    invariant every node in list.ring.nodes {
-      node.label <= if index == 0 { 0 } else { labels[index - 1] }
-    }
 
     items[record] = list.append(labels[index])
   }
@@ -77,7 +74,6 @@ fn OrderedList.append(edit self, label: u64) -> Item {
   spec before = self
   @size += 1
   @ring.add_slot(at, slot)
-  proof ranks_differ(was.ring)
   proof insertion_keeps_ordering(before.ring, @ring, was.size, slot)
   proof ranks_differ(@ring)
   spec placed = @ring

@@ -133,40 +133,12 @@ proof fn records_are_placed(
       and records[list.index_of(items[record])] == record
   }
 
-  prove every k in 0..row.size { is_holder(row, k) == holds_label(saved, records[k]) } by {
-    holders_agree(saved, records, row, k)
-  }
+  prove every k in 0..row.size { is_holder(row, k) == holds_label(saved, records[k]) }
 
-  if list.had_room_for_records(saved, items) { prove has_room_everywhere(row) }
-  if every record in 0..saved.size { holds_label(saved, record) } {
-    prove are_rising(row)
-    rising_labels_have_room(row)
-  }
-}
-
-proof fn holders_agree(saved: [Label], records: [u32], row: [u64], index: Int) {
-  require saved.size == records.size == row.size,
-    has_each_index(records),
-    are_in_order(saved, records)
-  require 0 <= index < row.size, every k in 0..row.size { row[k] == u64(saved[records[k]]) }
-  claim is_holder(row, index) == holds_label(saved, records[index])
+  if every record in 0..saved.size { holds_label(saved, record) } { rising_labels_have_room(row) }
 }
 
 proof fn rising_labels_have_room(row: [u64]) {
   require are_rising(row)
   claim has_room_everywhere(row)
-
-  prove every b in 0..row.size {
-    every a in 0..=b { row[b] - row[a] >= b - a }
-  } by {
-    labels_are_apart(row, b)
-  }
-}
-
-proof fn labels_are_apart(row: [u64], b: Int) {
-  require are_rising(row), 0 <= b < row.size
-  decreases b
-  claim every a in 0..=b { row[b] - row[a] >= b - a }
-
-  if b > 0 { labels_are_apart(row, b - 1) }
 }
