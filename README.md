@@ -33,6 +33,7 @@ demo/main.stet is a small layer panel. Build and run it with
 
 | Call | What it does |
 |-|-|
+| `OrderedList.reopen(labels, report)` | Makes a list from saved labels, and returns it with each record's item. See below. |
 | `insert(place, report)` | Adds an item at `:first`, `:last`, `:before(item)` or `:after(item)`, and returns it. |
 | `move_run(first, last, place, report)` | Moves the items from `first` to `last`, including both. Moving them to where they already are changes nothing. |
 | `move(item, place, report)` | Moves one item. |
@@ -54,6 +55,50 @@ demo/main.stet is a small layer panel. Build and run it with
   before `first`, `:place_inside_run`, or `:full` once 2^32 - 1 slots are used up. It then changes
   nothing and reports nothing.
 
+## Saving and reopening
+Save each record's label, which is one 64-bit word, and give them all to `reopen` after a restart.
+**Items don't carry over.** The reopened list's items are new ones, and it may mistake an Item from
+before the restart for another record's. So save labels, and never Items or their slots.
+
+```stet
+import local/precedence { Label, OrderedList }
+
+data Row { name: Text, word: u64 }
+
+fn main() {
+  // Save each item's label with its record.
+  var before = OrderedList.new()
+  sea = before.insert(:last, _ => {})
+  sky = before.insert(:first, _ => {})
+  var rows = [("Sea", sea), ("Sky", sky)].map(((name, item)) => {
+    Row { name, word: u64(before.label(item)) }
+  })
+
+  rows.push(Row { name: "Boat", word: 0 })  // This one was imported, and has no label.
+
+  // After a restart there are only the rows. Rewrite each one that's reported.
+  (list, items) = OrderedList.reopen(rows.map(row => Label(row.word)), (index, change) => {
+    rows[index].word = u64(change.to)
+    Console.print("Rewrote {rows[index].name}")  // Rewrote Boat
+  })
+
+  // items[1] is the item for rows[1], and so on.
+  Console.print("{list.precedes(items[1], items[0])} {list.last() == items[2]}")  // true true
+}
+```
+
+- **Order.** Give one label for each record, in any order. Any word will do, and 0 means none.
+  Records go by label, and those with none come last. Ties stay in the order given.
+- **Labels.** The first record given with a label is its holder. Its repeats get labels between it
+  and the next higher saved one, and unlabeled records get theirs at the end. If all those places
+  have enough free labels, every holder keeps its own. Where one has too few, the smallest sparse
+  range around its holder is spread, as for a moved run. Labels that are merely close together are
+  left alone, so the first insertion among 1, 2, 3 and so on may relabel them all.
+- **Reports.** `report` gets a record's index and a `Relabeling`, once for each record that ends
+  with another label than the one you gave. `from` is the one you gave, even if that's 0. So a
+  list's own labels reopen with no report.
+- **Failure.** More than 2^32 - 1 records fail with `:full`, and nothing is reported.
+
 ## Speed
 An item takes about 23 bytes: 16 for its label and identity, and the rest in blocks of up to 29 slot
 numbers, which keep the order. That's 20 in all if you only add at the ends, and about 40 if every
@@ -63,6 +108,11 @@ Comparing and removing take constant time. An insertion relabels O(log n) items 
 rare one can relabel most of the list. Moving a run costs about as much as inserting its items,
 however short the move. So to take a long run past a few items, move those few instead. To go
 through a long list, use `items()`, which is quicker than calling `next` again and again.
+
+Reopening costs about as much as sorting the labels. A million take 30 to 300 ms, however they
+repeat or crowd, which `stet build test/reopen.stet -o tmp/reopen && tmp/reopen` measures. The list
+is the same size as one built by adding at the end, and the call needs about 20 bytes a record more
+while it runs.
 
 These times are from one machine, for a caller that saves every label, and on a large list they're
 mostly spent waiting for memory.
@@ -96,21 +146,28 @@ These hold for every list and every sequence of calls. The claims are on the cal
   labels. So a saved copy is current once the call's reports have been applied to it. This proof stops
   at `announce`, a two-line helper that lists each report for the proofs. That it also calls your
   `report`, and that nothing else does, is only tested.
-- **Spreading stays local.** When there's no gap, an item keeps its label unless it's moved, or is in
-  the smallest aligned range that holds the label before the place and is sparse enough. Such a range
-  has more than count × count labels, where count is the number of its items and those that are
-  arriving.
+- **Spreading stays local.** When an insertion or a move finds no gap, an item keeps its label
+  unless it's moved, or is in the smallest aligned range that holds the label before the place and
+  is sparse enough. Such a range has more than count × count labels, where count is the number of
+  its items and those that are arriving.
 - **Items stay where you put them.** An insertion, a move or a removal does just that to the order,
   however blocks are split, merged or tidied later. No item is lost or doubled, and a removed one is
   never in the list again. `has`, `size`, `first`, `last`, `next`, `previous` and `items()` all give
   that order.
+- **A reopened list has each record once, in the order above,** whatever the labels, and all that's
+  proved here holds for its later calls. A record is reported exactly when its label changed, once,
+  with its item and its given and final labels. That proof stops at `announce` too, so the index
+  that `report` gets is only tested.
+- **If every place has room, reopening keeps every holder's label.** If the labels are all different
+  and none is 0, as a list's are, none changes and nothing is reported. Which labels change when a
+  place is crowded is only tested.
 - **A call is refused exactly when it should be,** with the reason given above, and `:unknown_item`
   comes before any other. It then reports nothing, and changes no item, label or order.
-- **No call panics or loops forever,** unless memory runs out. For `insert` and the moves, that's
-  proved for a `report` that only stores what it's given, in proved.stet. What yours does is up to
-  you. A build still keeps about 65 run-time checks on indexes and sums, which `stet add` mentions.
-  Those are what's proved never to fail. But an importer's `must not panic` still counts them, and
-  refuses these calls, so use `must only panic explicitly`.
+- **No call panics or loops forever,** unless memory runs out. For `insert`, `reopen` and the moves,
+  that's proved for a `report` that only stores what it's given, in proved.stet. What yours does is
+  up to you. A build still keeps about 80 run-time checks on indexes and sums, which `stet add`
+  mentions. Those are what's proved never to fail. But an importer's `must not panic` still counts
+  them, and refuses these calls, so use `must only panic explicitly`.
 
 The arithmetic in spacing.stet has proofs of its own. Labels are found in a gap exactly when it has
 enough, the masks give the smallest sparse range for a count, and the labels that spread those items
@@ -126,9 +183,14 @@ that has the same slot and generation.
   relabelings over a million calls of each workload.
 - **Which free label or slot an item gets.** Generated edits have to give the same slots, labels and
   reports as the simpler linked list in linked.tests, and so does the outline above.
+- **Where reopening puts newcomers, and what it spreads.** Generated records have to end with the
+  same labels as in linked.tests, where each place's newcomers arrive as a run. If just one place
+  has any, model.tests also checks the range, with arithmetic of its own. test/reopen.stet reopens a
+  million records in nine patterns, and limits the time loosely.
 - **Memory.** The figures above rest on no two small blocks being neighbors, which those edits check
   after every call. The times are only measured.
 
 model.tests also checks the proved rules from a caller's side, with a real `report`, against a plain
 List. Its generated steps include calls with removed items, and insertions into a list that's full.
-That list has a few slots, since a real one would take about 100 GB.
+That list has a few slots, since a real one would take about 100 GB. For the same reason, that
+`reopen` refuses too many records is proved, but has never been run.
