@@ -1,7 +1,14 @@
 # Notes
 
 ## Open questions about the spec
-None.
+1. **Is it enough that an emptied list's items have a new list's slots, without being equal to a new
+   list's Items?** If they were equal, a cancelled job's Item would be taken for the next job in its
+   slot, against rule 5. So "the same changes" is read as the same slots and labels, in the same
+   order.
+2. **May a list keep some memory once it has outlasted two billion removals?** An Item has 32 bits
+   to tell it from the others that have had its slot, so a list can't start over forever and keep
+   rule 5. The rule wins, as "Emptying" says below. The other way is a 16-byte Item, which would cost
+   every caller memory.
 
 ## Rules that must always hold
 1. Comparing two current labels always agrees with the list's order.
@@ -19,6 +26,8 @@ None.
 8. Whatever labels I reopen, each record is in the list once, and my saved labels match the list's
    once I've applied the reports. Records go by label, lowest first, and those with none come last.
    Ties stay in the order given. All these rules then hold for that list too.
+9. An emptied list has no items, whatever was done to it before. They count as removed, for rule 5.
+10. Emptying one list changes no other, not even a copy that I made of it earlier.
 
 ## Other rules
 - A group is the word's high half, and nothing more: the items that share those 32 bits.
@@ -51,3 +60,14 @@ None.
   given label to the final one, with its index among the records.
 - It costs about as much as sorting the labels, however they repeat or crowd. The list takes no more
   memory than one built by insertions.
+
+### Emptying
+- `clear` works on any list. It's never refused, and reports nothing.
+- Slots and labels start over: the same edits give the same slots, labels and reported changes as in
+  a new list.
+- The list then takes about as little memory as a new one. Removing items one by one needn't give
+  any back.
+- It takes no longer than removing the items one by one.
+- The exception is a list that has had 2^31 or more removals and emptyings in all, which may have worn
+  slots. It keeps 16 bytes for each slot up to the highest worn one, and each `clear` goes through
+  those. A slot that's been retired, after 2^32 - 1 items at most, is still skipped.
