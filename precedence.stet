@@ -84,9 +84,9 @@ const last_generation = u32.max_value()
 // How many items `next` and `previous` prefetch.
 const lookahead = 6
 
-// The generation counts the items that have been removed from this slot. A vacant slot is in no
-// block, and its `block` is the next vacant slot instead. That keeps a node to 16 bytes, so that it
-// never spans two cache lines.
+// The generation is above that of every item that's been removed from this slot. A vacant slot is
+// in no block, and its `block` is the next vacant slot instead. That keeps a node to 16 bytes, so
+// that it never spans two cache lines.
 type Node { label: u64 = no_label, generation: u32 = 0, block: u32 = rim }
 
 // Two neighboring slots, which items are about to go between.
@@ -99,6 +99,8 @@ pub type OrderedList {
   ring: Ring = Ring {},
   vacant: u32 = ends,                // The first slot to use again.
   last_slot: u32 = u32.max_value(),  // Only tests lower this, since a full list takes 100 GB.
+  first_generation: u32 = 0,         // A new node's, which no item from before a `clear` had.
+  top_generation: u32 = 0,           // No node's is higher. It saves `clear` from reading them.
   pub readonly size: Size = 0,
   trend: Trend = Trend {},
   vacancies: ProofOnly<List<u32>> = proof_only([]),  // The slots that `vacant` leads to.
@@ -399,11 +401,19 @@ pub fn OrderedList.remove(edit self, item: Item) fails Refusal {
 
   generation = item.generation + 1
   @ring.nodes[item.slot] = Node { block: @vacant, generation }
+  @top_generation = max(@top_generation, generation)
   proof editing_nodes_is_sound(unranked, @ring)
   if generation < last_generation {
     @vacant = item.slot
     @vacancies = proof_only(@vacancies + [item.slot])
   }
+}
+
+// Removes every item, and gives their memory back. Slots and labels start over as in a new list,
+// but generations go on, so that an old item isn't mistaken for the next one in its slot.
+pub fn OrderedList.clear(edit self) {
+  next = @top_generation + u32(@size > 0)
+  self = OrderedList { last_slot: @last_slot, first_generation: next, top_generation: next }
 }
 
 // Moves the items from first to last, including both, and keeps them in their order. It calls
@@ -539,7 +549,7 @@ inline fn OrderedList.new_slot(edit self) -> u32 {
 
   if @ring.nodes.size > @last_slot { fail Refusal.full }
   slot = u32(@ring.nodes.size)
-  @ring.nodes.push(Node {})
+  @ring.nodes.push(Node { generation: @first_generation })
   @ring.ranks = proof_only(Ranks { by_slot: @ring.ranks.by_slot + [-1], count: @size })
   slot
 }

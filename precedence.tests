@@ -27,14 +27,27 @@ data State {
   leaving: Leaving,
   vacant: u32,
   last_slot: u32,
+  first_generation: u32,
+  top_generation: u32,
   size: Size,
   trend: Trend,
 }
 
 fn OrderedList.state(self) -> State {
-  OrderedList { ring, vacant, last_slot, size, trend, .. } = self
+  OrderedList { ring, vacant, last_slot, first_generation, top_generation, size, trend, .. } = self
   Ring { nodes, blocks, vacant_block, leaving, .. } = ring
-  State { nodes, blocks, vacant_block, leaving, vacant, last_slot, size, trend }
+  State {
+    nodes,
+    blocks,
+    vacant_block,
+    leaving,
+    vacant,
+    last_slot,
+    first_generation,
+    top_generation,
+    size,
+    trend,
+  }
 }
 
 fn no_report(change: Relabeling) { panic("nothing should be relabeled, but there was {change}") }
@@ -203,10 +216,16 @@ test "a steady turnover of items needs no more memory" {
   expect list.ring.nodes.size == 4 and list.ring.blocks.size == 2
 }
 
+// Ages a slot, as billions of removals would.
+fn OrderedList.set_generation(edit self, slot: u32, generation: u32) {
+  @ring.nodes[slot].generation = generation
+  @top_generation = max(@top_generation, generation)
+}
+
 // No generated test would get this far, so it starts just short of the limit.
 test "a slot is retired before its generation can start over" {
   var list = list_with([10])
-  list.ring.nodes[1].generation = last_generation - 1
+  list.set_generation(1, last_generation - 1)
   list.remove(list.at(0))
   expect list.insert(:last, no_report).slot == 2
 }
@@ -232,7 +251,7 @@ test "a full list refuses an insertion, changes nothing, and takes one again aft
 test "a retired slot doesn't make room in a full list" {
   var list = list_with([10, 20])
   list.last_slot = 2
-  list.ring.nodes[1].generation = last_generation - 1
+  list.set_generation(1, last_generation - 1)
   list.remove(list.at(0))
   expect list.insert(:last, no_report) fails :full
   expect list.size == 1 and list.labels() == [20]
@@ -660,4 +679,112 @@ test "records that crowd many places reopen as in the other versions" (seed: u32
   rng.shuffle(edit words)
   var checked = checked_reopening(words)
   checked.restart(seed)
+}
+
+fn OrderedList.add_items(edit self, count: Size) -> List<Item> {
+  var items = List<Item>()
+  for _ in 0..count { items.push(@insert(:last, no_report)) }
+  items
+}
+
+fn OrderedList.expect_empty(self) {
+  expect @size == 0 and @first() is none and @last() is none and @items().count() == 0
+}
+
+fn OrderedList.expect_new_first_item(edit self) {
+  var fresh = OrderedList.new()
+  (item, expected) = (@insert(:last, no_report), fresh.insert(:last, no_report))
+  expect item.slot == 1 and @label(item) == fresh.label(expected)
+}
+
+test "an emptied list has no items" {
+  var list = OrderedList.new()
+  _ = list.add_items(3)
+  list.clear()
+  list.expect_empty()
+}
+
+test "a new list can be emptied twice" {
+  var list = OrderedList.new()
+  list.clear()
+  list.clear()
+  expect list.state() == OrderedList.new().state()
+  list.expect_new_first_item()
+}
+
+test "slots start over, even if the list is emptied just after a removal" {
+  var list = OrderedList.new()
+  items = list.add_items(100)
+  list.remove(items[39])
+  list.remove(items[99])
+  list.clear()
+
+  a = list.insert(:last, no_report)
+  b = list.insert(:last, no_report)
+  c = list.insert(:first, no_report)
+  expect [a.slot, b.slot, c.slot] == [1, 2, 3] and list.items().list() == [c, a, b]
+}
+
+// Adds two items, and then 200 that each go between the two newest. It returns each call's slot,
+// label and reports.
+fn OrderedList.zigzag(edit self) -> List<(u32, Label, List<Change>)> {
+  var calls = List<(u32, Label, List<Change>)>(), place = Place.last
+  for call in 0..202 {
+    var changes = List<Change>()
+    item = @insert(place, change => changes.push(plain(change)))
+    calls.push((item.slot, @label(item), changes))
+    if call > 0 {
+      place = if call % 2 == 1 { :before(item) } else { :after(item) }
+    }
+  }
+
+  calls
+}
+
+test "an emptied list gives a new one's slots, labels and reports" {
+  var list = OrderedList.new(), fresh = OrderedList.new()
+  var newest = list.insert(:last, no_report)
+  for _ in 1..1000 { newest = list.insert(:after(newest), no_report) }
+  list.clear()
+
+  calls = list.zigzag()
+  expect calls == fresh.zigzag() and list.labels() == fresh.labels()
+  expect calls.any(((_, _, changes)) => not changes.is_empty())
+}
+
+test "a reopened list can be emptied" {
+  var opened = reopened([10, 10, 10, 13])
+  opened.list.clear()
+  opened.list.expect_new_first_item()
+  expect not opened.items.any(item => opened.list.has(item))
+}
+
+test "emptying a list leaves its copy alone" {
+  var list = OrderedList.new()
+  items = list.add_items(3)
+  labels = list.labels()
+  other = copy list
+  list.clear()
+  list.expect_empty()
+  expect other.items().list() == items and other.labels() == labels
+}
+
+test "an item from before the list was emptied is refused, even once its slot is used again" {
+  var list = OrderedList.new(), gone = List<Item>()
+  for size in [3, 1, 0, 4] {
+    gone.extend(list.add_items(size))
+    for _ in 0..size {
+      list.remove(list.at(size - 1))
+      gone.extend(list.add_items(1))
+    }
+
+    list.clear()
+  }
+
+  expect Set.of(gone).size == gone.size
+  for _ in 0..10 {
+    items = list.add_items(4)
+    for item in gone { expect list.remove(item) fails :unknown_item }
+    for item in items { list.remove(item) }
+  }
 }
