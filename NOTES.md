@@ -68,6 +68,6 @@
 - The list then takes about as little memory as a new one. Removing items one by one needn't give
   any back.
 - It takes no longer than removing the items one by one.
-- The exception is a list that has had 2^31 or more removals and emptyings in all, which may have worn
-  slots. It keeps 16 bytes for each slot up to the highest worn one, and each `clear` goes through
-  those. A slot that's been retired, after 2^32 - 1 items at most, is still skipped.
+- The exception is a list that has had 2^31 or more removals and emptyings in all, whose slots may be
+  worn. It keeps 16 bytes for each slot up to the highest worn one, which at worst is all of them,
+  and `clear` reads every slot. A slot that has run out of generations is still skipped.

@@ -7,7 +7,7 @@
 
 pub module
 
-part labels, layout, ordering, promises, ranks, reopening, ring
+part labels, layout, ordering, promises, ranks, reopening, ring, wear
 part proofs/layout, proofs/ordering, proofs/promises, proofs/ranks
 
 import ./block { Block, Fill, capacity }
@@ -412,8 +412,12 @@ pub fn OrderedList.remove(edit self, item: Item) fails Refusal {
 // Removes every item, and gives their memory back. Slots and labels start over as in a new list,
 // but generations go on, so that an old item isn't mistaken for the next one in its slot.
 pub fn OrderedList.clear(edit self) {
-  next = @top_generation + u32(@size > 0)
-  self = OrderedList { last_slot: @last_slot, first_generation: next, top_generation: next }
+  if @top_generation < worn_generation - 1 {
+    next = @top_generation + u32(@size > 0)
+    self = OrderedList { last_slot: @last_slot, first_generation: next, top_generation: next }
+  } else {
+    @clear_worn()
+  }
 }
 
 // Moves the items from first to last, including both, and keeps them in their order. It calls

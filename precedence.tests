@@ -788,3 +788,50 @@ test "an item from before the list was emptied is refused, even once its slot is
     for item in items { list.remove(item) }
   }
 }
+
+test "emptying a list keeps only the slots up to the highest worn one" {
+  var list = OrderedList.new()
+  _ = list.add_items(100)
+  list.set_generation(3, each(worn_generation - 1, worn_generation, last_generation - 2))
+  list.set_generation(50, 7)
+  gone = list.items().list()
+  list.clear()
+  list.expect_empty()
+  expect list.ring.nodes.size == 4 and list.ring.blocks.size == 1 and list.first_generation == 8
+
+  var fresh = OrderedList.new()
+  expect list.zigzag() == fresh.zigzag()
+  expect not gone.any(item => list.has(item))
+}
+
+test "emptying a list retires a slot that has had its last item, and no other" {
+  var list = OrderedList.new()
+  _ = list.add_items(5)
+  list.set_generation(2, last_generation - 1)
+  list.set_generation(4, last_generation - 1)
+  var gone = list.items().list()
+  if each(true, false) { list.remove(list.at(1)) }
+
+  for _ in 0..3 {
+    list.clear()
+    items = list.add_items(4)
+    expect items.map(item => item.slot) == [1, 3, 5, 6]
+    expect not gone.any(item => list.has(item))
+    gone.extend(items)
+  }
+}
+
+test "a list that's been emptied two billion times still starts over" {
+  generation = worn_generation - 3
+  var list = OrderedList { first_generation: generation, top_generation: generation }
+  var gone = List<Item>()
+  for size in 1..8 {
+    items = list.add_items(size)
+    expect items.map(item => item.slot) == List.filled_by(size, index => u32(index + 1))
+    expect not gone.any(item => list.has(item))
+    gone.extend(items)
+    list.clear()
+    list.expect_empty()
+    expect list.first_generation < worn_generation
+  }
+}
