@@ -70,6 +70,14 @@ pub fn Checked.restart(edit self, seed: u32) {
   self = reopened
 }
 
+// This is no Step, since generated steps would then seldom leave a list long or crowded.
+pub fn Checked.clear(edit self) {
+  @list.clear()
+  @removed.append(replace(edit @order, []))
+  @saved = Map()
+  @expect_agreement()
+}
+
 pub fn Checked.take_step(edit self, step: Step) {
   match step {
     :insert(spot) => @insert(spot)

@@ -835,3 +835,47 @@ test "a list that's been emptied two billion times still starts over" {
     expect list.first_generation < worn_generation
   }
 }
+
+test "a list that's emptied between rounds of steps agrees with the plain version" (
+  crowd: Crowd,
+  records: List<Saved>,
+  rounds: List<List<Step>>,
+) {
+  var checked = Checked.reopen(records.map(saved => saved.word(crowd)))
+  for steps in rounds {
+    for step in steps { checked.take_step(step) }
+    checked.clear()
+  }
+}
+
+test "a full list has all its slots again once it's emptied, and no more" (steps: List<Step>) {
+  var list = list_with([10, 20, 30])
+  list.last_slot = 3
+  list.set_generation(2, each(0, worn_generation))
+  var checked = Checked.new(list, slots: 3)
+  checked.clear()
+  for _ in 0..4 { checked.take_step(:insert(:last)) }
+  for step in steps { checked.take_step(step) }
+}
+
+test "an emptied list gives a new linked one's answers" (seed: u32, size: u8, is_worn: Bool) {
+  var twins = Twins.new(Int(size) + 1, 3), rng = random.new(seed), gone = List<Item>()
+  if is_worn {
+    twins.list.set_generation(twins.slot_at(rng.between(0, size)), worn_generation)
+    twins.order = twins.list.items().list()
+  }
+
+  for _ in 0..3 {
+    for _ in 0..2 {
+      gone.extend(twins.order)
+      twins.edit_somewhere(edit rng)
+    }
+
+    gone.extend(twins.order)
+    twins.list.clear()
+    twins = Twins { list: twins.list, linked: Linked.with_labels([]), order: [] }
+    twins.expect_alike()
+    twins.edit_somewhere(edit rng)
+    expect not gone.any(item => twins.list.has(item))
+  }
+}
