@@ -110,6 +110,10 @@ pub type OrderedList {
   claim vacancies_agree(@ring, @vacant, @vacancies)
   claim @size + @vacancies.size < @ring.nodes.size <= @last_slot + 1
   claim every node in @ring.nodes { node.label == no_label or node.generation < last_generation }
+  claim @ring.nodes[ends].generation == 0 and @first_generation < worn_generation
+  claim @first_generation <= @top_generation
+  claim every node in @ring.nodes { node.generation <= @top_generation }
+  claim every pub method { @wear() <= (old self).wear() + 1 }
   // A removed item stays removed.
   claim every pub method {
     every item: Item {
@@ -118,7 +122,7 @@ pub type OrderedList {
   }
 
 pub fn OrderedList.new() -> OrderedList {
-  claim result.size == 0 and result.slots_left() == (1 << 32) - 1
+  claim result.size == 0 and result.slots_left() == (1 << 32) - 1 and result.wear() == 0
   claim every item: Item { result.index_of(item) == -1 }
   claim never panics
   claim terminates
@@ -135,6 +139,7 @@ pub fn OrderedList.reopen(saved: [Label], report: fn(Size, Relabeling)) -> (Orde
   claim if saved.size >= 1 << 32 { fails :full and announce never called } else { succeeds }
   claim if succeeds { result.0.has_records(saved, result.1) }
   claim if succeeds { result.0.has_reported_records(saved, result.1) }
+  claim if succeeds { result.0.wear() == 0 }
 
   // Holders keep their labels if every place has room, which it does for a list's own labels.
   claim if succeeds and result.0.had_room_for_records(saved, result.1) {
@@ -412,9 +417,22 @@ pub fn OrderedList.remove(edit self, item: Item) fails Refusal {
 // Removes every item, and gives their memory back. Slots and labels start over as in a new list,
 // but generations go on, so that an old item isn't mistaken for the next one in its slot.
 pub fn OrderedList.clear(edit self) {
+  spec was = old self
+
+  claim succeeds
+  claim @has_removed_all(was)
+  claim if was.wear() + 1 < 1 << 31 { @has_started_over(was) }
+  claim never panics
+  claim terminates
+
   if @top_generation < worn_generation - 1 {
     next = @top_generation + u32(@size > 0)
-    self = OrderedList { last_slot: @last_slot, first_generation: next, top_generation: next }
+    self = OrderedList {
+      ring: Ring { reports: @ring.reports },
+      last_slot: @last_slot,
+      first_generation: next,
+      top_generation: next,
+    }
   } else {
     @clear_worn()
   }

@@ -30,7 +30,28 @@ pub spec fn OrderedList.is_at(self, item: Item?, index: Int) -> Bool {
 
 // Whether the item's slot has moved on to a later generation, so that it's never in the list again.
 pub spec fn OrderedList.has_expired(self, item: Item) -> Bool {
-  @ring.nodes.get(item.slot) is some(node) and item.generation < node.generation
+  item.generation < (@ring.nodes.get(item.slot)?.generation else @first_generation)
+}
+
+// Whether the list has no items, and those that it had are never in it again.
+pub spec fn OrderedList.has_removed_all(self, was: OrderedList) -> Bool {
+  @size == 0 and every item: Item {
+    @index_of(item) == -1
+      and if was.index_of(item) >= 0 or was.has_expired(item) { @has_expired(item) }
+  }
+}
+
+// How near the list may be to having a worn slot. This starts at 0, and a call adds at most 1.
+pub spec fn OrderedList.wear(self) -> Int { min(Int(@top_generation), (1 << 31) - 1) }
+
+// Whether the list is like a new one in all but its generations, and has all its slots again.
+pub spec fn OrderedList.has_started_over(self, was: OrderedList) -> Bool {
+  self == OrderedList {
+    ring: Ring { reports: was.ring.reports },
+    last_slot: was.last_slot,
+    first_generation: @first_generation,
+    top_generation: @top_generation,
+  }
 }
 
 // How many more items the list can take.
@@ -269,7 +290,7 @@ spec fn OrderedList.has_taken(self, was: OrderedList, slot: u32) -> Bool {
     and (every k in 0..@vacancies.size { @vacancies[k] != slot })
     and (@ring.nodes == was.ring.nodes and @ring.ranks == was.ring.ranks
       or slot == was.ring.nodes.size
-        and @ring.nodes == was.ring.nodes + [Node {}]
+        and @ring.nodes == was.ring.nodes + [Node { generation: was.first_generation }]
         and @ring.ranks.by_slot == was.ring.ranks.by_slot + [-1])
 }
 

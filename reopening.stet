@@ -112,6 +112,7 @@ spec fn OrderedList.has_row(
     and labels.size == records.size == items.size
     and @slots_left() == (1 << 32) - 1 - count
     and @ring.reports.size == 0
+    and @wear() == 0
     and every k in 0..count {
       records[k] < items.size
         and @index_of(items[records[k]]) == k
