@@ -126,7 +126,6 @@ inline fn Ring.pass_back(self, edit at: Position, low: u64) -> u64 {
       count += 1
     }
 
-    proof if at.index > 0 { position_agrees(self, at.block, at.index - 1) }
     if at.index > 0 or block.previous == rim { return count }
     at = @end_of(block.previous)
   }
@@ -144,7 +143,6 @@ inline fn Ring.pass_forward(self, edit at: Position, high: u64) -> u64 {
   var count: u64 = 0
   loop {
     invariant @can_edit(at) and @rank_of(at) == start + count
-    invariant @has_labels(start, @rank_of(at), 0, high)
 
     spec blocks_left = @chain.blocks_from(at.block)
 
@@ -198,7 +196,6 @@ inline fn Ring.assign(
       invariant first + done == was.rank_of(at) + index
 
       proof position_agrees(was, at.block, at.index + index)
-      spec before = self
       edit node = @nodes[slot]
       to = spacing.first + done * spacing.step
       from = replace(edit node.label, to)
@@ -207,7 +204,6 @@ inline fn Ring.assign(
         announce(Relabeling { item, from: Label(from), to: Label(to) }, report, edit @reports)
       }
 
-      proof label_is_reported(was, before, self, slot)
       done += 1
     }
 

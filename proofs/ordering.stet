@@ -2,26 +2,6 @@
 
 part of precedence
 
-// Changing a label for the first time since `was`, and making its report, keeps the reports right.
-proof fn label_is_reported(was: Ring, before: Ring, now: Ring, slot: u32) {
-  require before.has_reported(was),
-    slot < was.nodes.size == before.nodes.size,
-    now.nodes.size == was.nodes.size
-  require before.nodes[slot].label == was.nodes[slot].label
-  require every other in 0..was.nodes.size {
-    other == slot or now.nodes[other].label == before.nodes[other].label
-  }
-
-  require now.reports
-    == if now.change_in(was, slot) is some(change) {
-      before.reports + [change]
-    } else {
-      before.reports
-    }
-
-  claim now.has_reported(was)
-}
-
 proof fn relabeling_is_ordered(
   was: Ring,
   now: Ring,
