@@ -38,6 +38,7 @@ demo/main.stet is a small layer panel. Build and run it with
 | `move_run(first, last, place, report)` | Moves the items from `first` to `last`, including both. Moving them to where they already are changes nothing. |
 | `move(item, place, report)` | Moves one item. |
 | `remove(item)` | Removes an item, and changes no other label. |
+| `clear()` | Removes every item, and gives the memory back. See below. |
 | `precedes(a, b)` | Says whether `a` comes before `b`. |
 | `label(item)` | Returns the item's current label. Its halves are `group()` and `position()`, and `u64(label)` is the word. |
 | `items()`, `first()`, `last()`, `next(item)`, `previous(item)` | Go through the list. |
@@ -54,6 +55,33 @@ demo/main.stet is a small layer panel. Build and run it with
 - **Failures.** A call fails with `:unknown_item` for a removed item, `:backward_run` if `last` comes
   before `first`, `:place_inside_run`, or `:full` once 2^32 - 1 slots are used up. It then changes
   nothing and reports nothing.
+
+## Emptying a list
+`clear()` removes every item at once. It takes no report, and is never refused.
+
+```stet
+import local/precedence { OrderedList }
+
+fn main() {
+  var jobs = OrderedList.new()
+  cancelled = jobs.insert(:last, _ => {})
+  jobs.clear()
+
+  job = jobs.insert(:last, _ => {})
+  Console.print("{jobs.size} {job.slot} {jobs.has(cancelled)}")  // 1 1 false
+}
+```
+
+- **It starts over.** The list takes about as little memory as a new one, and the same edits give
+  the same slots, labels and reported changes. A copy that you made earlier keeps its items.
+- **Old Items stay removed.** They're refused as `:unknown_item`, even once their slots are used
+  again. So an emptied list's Items have a new list's slots, but aren't equal to its Items.
+- **After two billion removals, it may keep some memory.** An Item has 32 bits to tell it from the
+  others that have had its slot. Once a list has had 2^31 removals and emptyings in all, some slots
+  may be worn, and it has to remember those. It then keeps 16 bytes for each slot up to the highest
+  worn one, which at worst is all of them, and `clear` takes about 4 ms for a million slots. A slot
+  that has used up its 32 bits is skipped. If that matters, replace the list with a new one, and
+  drop all your old Items.
 
 ## Saving and reopening
 Save each record's label, which is one 64-bit word, and give them all to `reopen` after a restart.
@@ -102,7 +130,9 @@ fn main() {
 ## Speed
 An item takes about 23 bytes: 16 for its label and identity, and the rest in blocks of up to 29 slot
 numbers, which keep the order. That's 20 in all if you only add at the ends, and about 40 if every
-block is as empty as it can get. The list never shrinks.
+block is as empty as it can get. Removing items one by one gives no memory back, but `clear` does.
+It reads no item, so it only takes the time to free them: under a millisecond for a million, where
+removing them takes about 20. `stet build test/clear.stet -o tmp/clear && tmp/clear` measures that.
 
 Comparing and removing take constant time. An insertion relabels O(log n) items on average, though a
 rare one can relabel most of the list. Moving a run costs about as much as inserting its items,
@@ -161,6 +191,9 @@ These hold for every list and every sequence of calls. The claims are on the cal
 - **If every place has room, reopening keeps every holder's label.** If the labels are all different
   and none is 0, as a list's are, none changes and nothing is reported. Which labels change when a
   place is crowded is only tested.
+- **An emptied list has no items,** and those that it had are never in it again. `clear` is never
+  refused. If the list has had fewer than two billion edits, it's then the same as a new one, apart
+  from two numbers that tell its next items from its old ones.
 - **A call is refused exactly when it should be,** with the reason given above, and `:unknown_item`
   comes before any other. It then reports nothing, and changes no item, label or order.
 - **No call panics or loops forever,** unless memory runs out. For `insert`, `reopen` and the moves,
@@ -187,6 +220,10 @@ that has the same slot and generation.
   same labels as in linked.tests, where each place's newcomers arrive as a run. If just one place
   has any, model.tests also checks the range, with arithmetic of its own. test/reopen.stet reopens a
   million records in nine patterns, and limits the time loosely.
+- **What follows `clear`.** Generated edits have to give a new linked list's slots, labels and
+  reports. Which slots a worn list keeps and skips is tested by setting their generations.
+  test/clear.stet limits the time, and the peak memory of twenty emptied lists. That a copy is left
+  alone comes from Stet's values, and has a test.
 - **Memory.** The figures above rest on no two small blocks being neighbors, which those edits check
   after every call. The times are only measured.
 

@@ -416,6 +416,8 @@ pub fn OrderedList.remove(edit self, item: Item) fails Refusal {
 
 // Removes every item, and gives their memory back. Slots and labels start over as in a new list,
 // but generations go on, so that an old item isn't mistaken for the next one in its slot.
+//
+// After 2^31 removals and emptyings, a list may keep some memory, and skip slots that are retired.
 pub fn OrderedList.clear(edit self) {
   spec was = old self
 
