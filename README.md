@@ -166,48 +166,51 @@ This table is for a million calls of one kind, from
 | Moving runs of four at random | 1,000 | 0 |
 
 ## What's proved
-These hold for every list and every sequence of calls. The claims are on the calls in precedence.stet.
+These hold for every list and every sequence of calls, within the limits that follow them. The claims
+are on the calls in precedence.stet.
 - **Labels agree with the order.** Of two items, the one with the lower current label comes first,
   and `precedes` says so. No label is 0. Comparing two labels is the same as comparing their groups,
   and then their positions.
 - **Nothing is relabeled while there's a free label.** If the place has a free label for each item
   that's inserted or moved, no other item's label changes. A removal changes none.
 - **Every changed label is reported, once, and nothing else is,** with its item and its old and new
-  labels. So a saved copy is current once the call's reports have been applied to it. This proof stops
-  at `announce`, a two-line helper that lists each report for the proofs. That it also calls your
-  `report`, and that nothing else does, is only tested.
-- **Spreading stays local.** When an insertion or a move finds no gap, an item keeps its label
-  unless it's moved, or is in the smallest aligned range that holds the label before the place and
-  is sparse enough. Such a range has more than count × count labels, where count is the number of
-  its items and those that are arriving.
-- **Items stay where you put them.** An insertion, a move or a removal does just that to the order,
-  however blocks are split, merged or tidied later. No item is lost or doubled, and a removed one is
-  never in the list again. `has`, `size`, `first`, `last`, `next`, `previous` and `items()` all give
-  that order.
-- **A reopened list has each record once, in the order above,** whatever the labels, and all that's
-  proved here holds for its later calls. A record is reported exactly when its label changed, once,
-  with its item and its given and final labels. That proof stops at `announce` too, so the index
-  that `report` gets is only tested.
-- **If every place has room, reopening keeps every holder's label.** If the labels are all different
-  and none is 0, as a list's are, none changes and nothing is reported. Which labels change when a
-  place is crowded is only tested.
+  labels. So a saved copy is current once all of the call's reports have been applied to it.
+- **Spreading stays local.** If the place has too few free labels, the only other items that can be
+  relabeled are those in the smallest aligned range that's sparse enough, around the label just
+  before the place. A range is sparse enough for n items, counting those that are arriving, if it
+  has more than n × n labels.
+- **Items stay where you put them.** An insertion, a move or a removal does just that to the order.
+  No item is lost or doubled, and a removed one is never in the list again. `has`, `size`, `first`,
+  `last`, `next`, `previous` and `items()` all give that order.
+- **A reopened list has each record once,** by saved label, with the unlabeled last and ties in the
+  order given. A record is reported exactly when its label changed, once, with its item and its given
+  and final labels. All that's proved here holds for the list's later calls.
+- **Reopening keeps your labels if there's room.** If every repeated or unlabeled record has a free
+  label where it belongs, the first record given with each label keeps it. So a list's own labels
+  reopen unchanged, with no report. Which labels change when there isn't room is only tested.
 - **An emptied list has no items,** and those that it had are never in it again. `clear` is never
   refused. If the list has had fewer than two billion edits, it's then the same as a new one, apart
-  from two numbers that tell its next items from its old ones.
-- **A call is refused exactly when it should be,** with the reason given above, and `:unknown_item`
-  comes before any other. It then reports nothing, and changes no item, label or order.
-- **No call panics or loops forever,** unless memory runs out. For `insert`, `reopen` and the moves,
-  that's proved for a `report` that only stores what it's given, in proved.stet. What yours does is
-  up to you. A build still keeps about 80 run-time checks on indexes and sums, which `stet add`
-  mentions. Those are what's proved never to fail. But an importer's `must not panic` still counts
-  them, and refuses these calls, so use `must only panic explicitly`.
+  from two numbers that tell its next items from its old ones. After more edits than that, it's only
+  tested that it gets its slots back, and isn't refused as `:full` too soon.
+- **A call is refused exactly when it should be,** with the reason given under "Using it", and
+  `:unknown_item` comes before any other. It then reports nothing, and changes no item, label or
+  order.
+- **No call panics or loops forever,** unless memory runs out or your own `report` does so. That's
+  proved with a `report` that only stores what it's given, in proved.stet.
 
 The arithmetic in spacing.stet has proofs of its own. Labels are found in a gap exactly when it has
 enough, the masks give the smallest sparse range for a count, and the labels that spread those items
 rise evenly inside it.
 
-No proof ties an Item to its list. One from another list is refused, or else is taken for the item
-that has the same slot and generation.
+The proofs have three limits:
+- **They say which reports are made, but not that they reach you.** Each goes through `announce`, a
+  two-line helper. It's only tested that this calls your `report`, that nothing else does, and that
+  `reopen` passes the right index.
+- **None ties an Item to its list.** One from another list, or from before a restart, may be taken
+  for one of this list's own.
+- **An importer's `must not panic` can't use them.** A build keeps about 80 run-time checks on
+  indexes and sums, which `stet add` mentions. They're proved never to fail, but that line still
+  counts them and refuses these calls. Use `must only panic explicitly`.
 
 ## What's only tested
 - **Relabelings are few on average.** O(log n) is the usual result for this method, and isn't proved
