@@ -28,3 +28,16 @@ test "README: labels that are too close for floating point sort and reopen in ei
   (reopened, items) = OrderedList.reopen(read_back, (_, change) => panic("there was {change}"))
   expect reopened.items().list() == items and items.map(item => reopened.label(item)) == labels
 }
+
+// Rounding and wrapping show between close labels, and on either side of a power of two or ten.
+test "README: any two labels come back exact, and compare alike, in either form" (
+  word: u64,
+  other: u64,
+  power: u8,
+) {
+  start = each(word, u64(1) << (power % 64), u64(10).pow(Int(power % 20)))
+  (a, b) = (Label(start), Label(each(other, start +% 1, start -% 1)))
+  expect from_text(to_text(a)) == a and to_text(a).size == 20
+  expect from_signed(to_signed(a)) == a
+  expect (to_text(a) < to_text(b)) == (a < b) and (to_signed(a) < to_signed(b)) == (a < b)
+}
