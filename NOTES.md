@@ -28,6 +28,7 @@
    Ties stay in the order given. All these rules then hold for that list too.
 9. An emptied list has no items, whatever was done to it before. They count as removed, for rule 5.
 10. Emptying one list changes no other, not even a copy that I made of it earlier.
+11. Labels that I save as README.md says reopen in the same order, unchanged, with no report.
 
 ## Other rules
 - A group is the word's high half, and nothing more: the items that share those 32 bits.

@@ -84,7 +84,9 @@ fn main() {
   drop all your old Items.
 
 ## Saving and reopening
-Save each record's label, which is one 64-bit word, and give them all to `reopen` after a restart.
+Save each record's label, and give them all to `reopen` after a restart. It can't tell that labels
+are damaged, and gives the wrong order with no error, so [save all 64 bits](#save-all-64-bits).
+
 **Items don't carry over.** The reopened list's items are new ones, and it may mistake an Item from
 before the restart for another record's. So save labels, and never Items or their slots.
 
@@ -126,6 +128,47 @@ fn main() {
   with another label than the one you gave. `from` is the one you gave, even if that's 0. So a
   list's own labels reopen with no report.
 - **Failure.** More than 2^32 - 1 records fail with `:full`, and nothing is reported.
+
+### Save all 64 bits
+**A label needs all 64 bits, unsigned.** A new list's very first label is 2^63.
+- **A floating-point number rounds it.** That includes a JavaScript number, and a JSON number that
+  JavaScript reads. Close labels become the same one, and their records reopen out of order.
+- **A signed 64-bit number can't hold it.** A store may refuse it, or make it floating point, as
+  SQLite does. If it wraps to a negative number, it sorts before the lower labels.
+
+If your store has no unsigned 64-bit type, use one of these two forms. Each comes back exact, and
+sorts in the list's order.
+
+```stet
+import local/precedence { Label, OrderedList }
+
+// As text, padded to 20 digits. Reading gives none if the text isn't a 64-bit word.
+fn to_text(label: Label) -> Text { u64(label).zero_pad(20) }
+fn from_text(text: Str) -> Label? { Label(try text.to_u64()) }
+
+// As a signed 64-bit number that's 2^63 less.
+const offset: i128 = 1 << 63
+fn to_signed(label: Label) -> Int { Int(i128(u64(label)) - offset) }
+fn from_signed(number: Int) -> Label { Label(u64(i128(number) + offset)) }
+
+fn main() {
+  var list = OrderedList.new()
+  sea = list.label(list.insert(:last, _ => {}))
+  (text, number) = (to_text(sea), to_signed(sea))
+  Console.print("{text} {number}")  // 09223372036854775808 0
+  Console.print("{from_text(text) == sea} {from_signed(number) == sea}")  // true true
+
+  no_label = Label(0)
+  Console.print(to_text(no_label))  // 00000000000000000000
+  Console.print("{to_signed(no_label)}")  // -9223372036854775808
+}
+```
+
+- **No label** becomes twenty zeros as text, and -2^63 as a signed number. A signed 0 is a real
+  label, so don't make it a column's default. Your store sorts "no label" first, though `reopen`
+  puts those records last.
+- **Keep the form's type.** The text needs a text column, and the signed number a 64-bit integer
+  all the way there and back. It's rounded in floating point too, so use the text in JSON.
 
 ## Speed
 An item takes about 23 bytes: 16 for its label and identity, and the rest in blocks of up to 29 slot
@@ -223,6 +266,8 @@ The proofs have three limits:
   same labels as in linked.tests, where each place's newcomers arrive as a run. If just one place
   has any, model.tests also checks the range, with arithmetic of its own. test/reopen.stet reopens a
   million records in nine patterns, and limits the time loosely.
+- **Saving labels as this page says.** test/readme.sh tests the code that's shown here. Generated
+  labels have to come back exact, and compare alike, as text and as signed numbers.
 - **What follows `clear`.** Generated edits have to give a new linked list's slots, labels and
   reports. Which slots a worn list keeps and skips is tested by setting their generations.
   test/clear.stet limits the time, and the peak memory of twenty emptied lists. That a copy is left

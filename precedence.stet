@@ -17,7 +17,7 @@ import ./spacing {
 }
 
 // Of two items in one list, the one with the lower current label comes first. u64(label) is the
-// word itself, which sorts the same way.
+// word itself, which sorts the same way. A saved one needs all 64 bits, unsigned.
 pub type Label = distinct u64
 
 // The high half of the word.
