@@ -32,3 +32,30 @@ test "README: an insertion that relabels four records is saved whole or not at a
   // This is why. With only the first two reports saved, the second record comes last.
   expect reopened(labels_of([3, 15, 3, 4])).0 == [0, 2, 3, 1]
 }
+
+// Every state is reopened, so the time grows quickly with the size.
+type Few = List<u8> where it.size <= 30
+
+// The records' labels are close together, so they repeat or are missing, and most calls spread.
+test "README: wherever the program stops, the saved records reopen in the list's order" (
+  words: Few,
+  spots: Few,
+) {
+  given = labels_of(words.map(word => u64(word % 12)))
+  var history = History { states: [given] }, order = reopened(given).0
+  var panel = Panel.open(given, writes => history.save(writes))
+  for spot in spots {
+    at = Int(spot) % (order.size + 1)
+    place: Place = if panel.list.items().get(at) is some(next) { :before(next) } else { :last }
+    panel.insert(place, writes => history.save(writes))
+    order.insert(at, order.size)
+  }
+
+  for labels in history.states[1..] {
+    expect reopened(labels) == (order.filter(record => record < labels.size), 0)
+  }
+
+  saved = history.states[history.states.size - 1]
+  current = panel.list.items().map(item => panel.list.label(item))
+  expect order.map(record => saved[record]) == current
+}
