@@ -47,7 +47,7 @@ demo/main.stet is a small layer panel. Build and run it with
 - **Reports.** `report` gets a `Relabeling { item, from, to }` once for each label that changes,
   including those of moved items. A new item isn't reported. If you keep no copies, pass `_ => {}`.
   Compare your copies only after the call has returned, since one item's new label may be another's
-  old one.
+  old one. On disk, [save each call whole](#save-each-call-whole).
 - **Items.** The list holds no values. Keep yours in a Map whose keys are Items, or in a List that's
   indexed by `item.slot`. Nothing ties an Item to one list, so use it only with the one that it came
   from. Another list may take it for one of its own, and remove or move that. If you undo by going
@@ -85,7 +85,8 @@ fn main() {
 
 ## Saving and reopening
 Save each record's label, and give them all to `reopen` after a restart. It can't tell that labels
-are damaged, and gives the wrong order with no error, so [save all 64 bits](#save-all-64-bits).
+are damaged, and gives the wrong order with no error. So [save all 64 bits](#save-all-64-bits), and
+[save each call whole](#save-each-call-whole).
 
 **Items don't carry over.** The reopened list's items are new ones, and it may mistake an Item from
 before the restart for another record's. So save labels, and never Items or their slots.
@@ -106,7 +107,8 @@ fn main() {
 
   rows.push(Row { name: "Boat", word: 0 })  // This one was imported, and has no label.
 
-  // After a restart there are only the rows. Rewrite each one that's reported.
+  // After a restart there are only the rows. Rewrite each one that's reported in memory, and
+  // save them all together once the call has returned.
   (list, items) = OrderedList.reopen(rows.map(row => Label(row.word)), (index, change) => {
     rows[index].word = u64(change.to)
     Console.print("Rewrote {rows[index].name}")  // Rewrote Boat
@@ -169,6 +171,68 @@ fn main() {
   puts those records last.
 - **Keep the form's type.** The text needs a text column, and the signed number a 64-bit integer
   all the way there and back. It's rounded in floating point too, so use the text in JSON.
+
+### Save each call whole
+**Save all of one call's reports together, with the new item's label, or none of them.** That goes
+for moves, and for the reports of `reopen` too. So collect them, and write them in one transaction
+once the call has returned.
+
+Old labels and new ones don't agree with each other. Inserting after the first of 1, 2, 3, 4 reports
+3, 15, 21 and 27. A program that stops once it has written two leaves 3, 15, 3, 4, and those reopen
+with the second record last.
+
+```stet
+import local/precedence { Item, Label, OrderedList, Place }
+
+// A label to save, for the record with this number.
+data Write { record: Size, label: Label }
+
+type Panel { list: OrderedList, records: Map<Item, Size> }
+
+// Here and below, `save` has to store all of its writes or none, even if the program stops.
+fn Panel.open(saved: [Label], save: fn([Write])) -> Panel {
+  var writes = List<Write>(), records = Map<Item, Size>()
+  (list, items) = OrderedList.reopen(saved, (record, change) => {
+    writes.push(Write { record, label: change.to })
+  })
+
+  save(writes)
+  for record, item in items { records[item] = record }
+  Panel { list, records }
+}
+
+fn Panel.insert(edit self, place: Place, save: fn([Write])) {
+  var writes = List<Write>()
+  item = @list.insert(place, change => {
+    writes.push(Write { record: @records[change.item], label: change.to })
+  })
+
+  record = @records.size
+  @records[item] = record
+  writes.push(Write { record, label: @list.label(item) })
+  save(writes)
+}
+
+// This stands for one transaction in your own store.
+fn apply(edit store: List<Label>, writes: [Write]) {
+  for write in writes {
+    store.grow_to(write.record + 1, Label(0))
+    store[write.record] = write.label
+  }
+}
+
+fn main() {
+  var store: List<Label> = [Label(1), Label(2), Label(3), Label(4)]
+  var panel = Panel.open(copy store, writes => apply(edit store, writes))
+  first = panel.list.first() else panic("there are four records")
+  panel.insert(:after(first), writes => apply(edit store, writes))
+  Console.print("{store.map(label => u64(label))}")  // [3, 15, 21, 27, 9]
+}
+```
+
+Save the calls in the order that you made them, removals included, and skip none. If a save fails,
+the list is ahead of your store. So repeat that save before any later one, or drop the list and
+reopen from the store.
 
 ## Speed
 An item takes about 23 bytes: 16 for its label and identity, and the rest in blocks of up to 29 slot
@@ -267,7 +331,8 @@ The proofs have three limits:
   has any, model.tests also checks the range, with arithmetic of its own. test/reopen.stet reopens a
   million records in nine patterns, and limits the time loosely.
 - **Saving labels as this page says.** test/readme.sh tests the code that's shown here. Generated
-  labels have to come back exact, and compare alike, as text and as signed numbers.
+  labels have to come back exact, and compare alike, as text and as signed numbers. Generated
+  records and insertions have to reopen in order, with no report, after every transaction.
 - **What follows `clear`.** Generated edits have to give a new linked list's slots, labels and
   reports. Which slots a worn list keeps and skips is tested by setting their generations.
   test/clear.stet limits the time, and the peak memory of twenty emptied lists. That a copy is left
