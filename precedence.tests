@@ -600,8 +600,14 @@ test "a record that a spread leaves with its saved label isn't reported" {
 test "unlabeled records come last, after the highest label's repeats" {
   opened = reopened([0, 70, 0, 70])
   labels = opened.list.labels()
-  expect opened.order() == [1, 3, 0, 2] and labels[0] == 70
+  expect opened.order() == [1, 3, 0, 2] and labels == [70, 4294967366, 8589934662, 12884901958]
   expect opened.reports == [(0, 0, labels[2]), (2, 0, labels[3]), (3, 70, labels[1])]
+}
+
+test "labels that an earlier version gave three unlabeled records reopen unchanged" {
+  words: List<u64> = [1 << 62, 1 << 63, 3 << 62]
+  opened = reopened(words)
+  expect opened.list.labels() == words and opened.reports.is_empty()
 }
 
 test "the lowest and highest labels reopen, and an insertion at each end goes where it's put" {

@@ -1,5 +1,6 @@
 // Reopens a million records whose labels repeat or crowd in various ways. It fails if their order
-// or a saved label is wrong, or if reopening is slow, and prints the times.
+// or a saved label is wrong, if reopening is slow, or if unlabeled records leave too little room to
+// grow. It prints the times.
 import precedence { Item, Label, OrderedList, Place }
 import random
 
@@ -52,6 +53,12 @@ fn main() {
 
   check_growth(:shuffled, :first)
   check_growth(:top_pairs, :last)
+  for end in [Place.first, :last] {
+    check_imported_queue(size / 10, end)
+    check_imported_queue(size, end)
+  }
+
+  check_both_ends()
 }
 
 fn check_dense(edit caller: Caller) {
@@ -85,6 +92,32 @@ fn check_growth(pattern: Pattern, place: Place) {
   }
 }
 
+// Imports unlabeled records, and adds a million items at one end. After every tenth, it inserts one
+// after the next record, which ends the streak.
+fn check_imported_queue(records: Size, end: Place) {
+  var caller = Caller.reopen(List.filled(records, u64(0)))
+  if caller.reports != records { panic("importing made {caller.reports} reports") }
+  for record in caller.list.items().list()[..size / 10] {
+    for _ in 0..10 { caller.insert(end) }
+    caller.insert(:after(record))
+  }
+
+  if caller.reports > records {
+    panic("a queue of {records} imported records made {caller.reports - records} reports")
+  }
+}
+
+fn check_both_ends() {
+  var caller = Caller.reopen([0])
+  for call in 0..size {
+    caller.insert(if call % 2 == 0 { :first } else { :last })
+  }
+
+  if caller.reports != 1 {
+    panic("growing from one record made {caller.reports - 1} reports")
+  }
+}
+
 // A caller that keeps a copy of every label, by slot.
 type Caller { list: OrderedList, saved: List<Label>, reports: Int, time: Duration }
 
@@ -105,7 +138,7 @@ fn Caller.reopen(words: [u64]) -> Caller {
   if time > time_limit { panic("reopening took {time}") }
   if list.items().list() != in_order(items, words) { panic("the records are out of order") }
 
-  var saved = List.filled(size + 1, Label(0))
+  var saved = List.filled(words.size + 1, Label(0))
   for record, item in items { saved[item.slot] = labels[record] }
   caller = Caller { list, saved, reports, time }
   if not caller.is_in_step() { panic("the saved labels are wrong after reopening") }
@@ -113,7 +146,7 @@ fn Caller.reopen(words: [u64]) -> Caller {
 }
 
 fn in_order(items: [Item], words: [u64]) -> List<Item> {
-  keys = List.filled_by(size, record => (words[record] == 0, words[record], record))
+  keys = List.filled_by(words.size, record => (words[record] == 0, words[record], record))
   keys.sorted().map(((_, _, record)) => items[record])
 }
 
