@@ -31,15 +31,20 @@ pub fn Linked.with_labels(labels: [u64]) -> Linked {
 
 // Reopens the slow way, from saved labels that are in the list's order. The holders go in first,
 // and then each place's newcomers arrive as a run: where there's room, and then where there isn't.
+// With no holder, the records are added at the end one by one.
 pub fn Linked.reopened(saved: [u64]) -> Linked {
   held = Set.of(saved.filter(label => label != 0)).keys()
   var list = Linked.with_labels(held), crowded = List<(u32, Count)>()
-  for place, label in [u64(0)] + held {
-    repeats = if place == 0 { 0 } else { saved.count(other => other == label) - 1 }
-    unlabeled = if place == held.size { saved.count(other => other == 0) } else { 0 }
+  if held.is_empty() {
+    for _ in saved { _ = list.insert_after(list.previous(ends)) }
+  }
+
+  for place, label in held {
+    repeats = saved.count(other => other == label) - 1
+    unlabeled = if place == held.size - 1 { saved.count(other => other == 0) } else { 0 }
     count = Count.of(u64(repeats + unlabeled)) else continue
-    top = if held.get(place) is some(next) { next - 1 } else { max_label }
-    holder = u32(place)
+    top = if held.get(place + 1) is some(next) { next - 1 } else { max_label }
+    holder = u32(place + 1)
     if top - label >= count { list.add_run(holder, count) } else { crowded.push((holder, count)) }
   }
 

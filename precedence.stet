@@ -153,6 +153,10 @@ pub fn OrderedList.reopen(saved: [Label], report: fn(Size, Relabeling)) -> (Orde
       and every record in 0..saved.size { result.0.word_of(result.1[record]) == u64(saved[record]) }
   }
 
+  claim if succeeds and every label in saved { u64(label) == 0 } {
+    result.0.has_room_to_grow(result.1)
+  }
+
   if saved.size > u32.max_value() { fail :full }
 
   records = records_in_order(saved)

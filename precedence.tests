@@ -687,6 +687,24 @@ test "records that crowd many places reopen as in the other versions" (seed: u32
   checked.restart(seed)
 }
 
+// The number of free labels at each place, from the front of the list to its back.
+fn OrderedList.room(self) -> List<u64> {
+  labels = [no_label] + @labels()
+  List.filled_by(labels.size, at => {
+    top = if labels.get(at + 1) is some(next) { next - 1 } else { max_label }
+    top - labels[at]
+  })
+}
+
+type ImportSize = Int where 1 <= it <= 3000
+
+test "unlabeled records have about as much room everywhere as added ones" (size: ImportSize) {
+  var built = OrderedList.new()
+  _ = built.add_items(size)
+  room = reopened(List.filled(size, no_label)).list.room()
+  for at, free in built.room() { expect room[at] >= free - free / 10 }
+}
+
 fn OrderedList.add_items(edit self, count: Size) -> List<Item> {
   var items = List<Item>()
   for _ in 0..count { items.push(@insert(:last, no_report)) }

@@ -227,6 +227,20 @@ pub spec fn OrderedList.had_room_for_records(self, saved: [Label], items: [Item]
   }
 }
 
+// Whether these items leave about as much room as those of a list that's built by adding at the
+// end: half of all labels before them, a quarter after them, and a group from each to the next.
+// More than 2^30 items are closer, as they are in that list.
+pub spec fn OrderedList.has_room_to_grow(self, items: [Item]) -> Bool {
+  least_step = if items.size <= 1 << 30 { 1 << 32 } else { 1 << 30 }
+  every a in 0..items.size {
+    1 << 63 <= @word_of(items[a]) < 3 << 62 and every b in 0..items.size {
+      if @index_of(items[b]) == @index_of(items[a]) + 1 {
+        @word_of(items[b]) - @word_of(items[a]) >= least_step
+      }
+    }
+  }
+}
+
 // What `report` has been given since the list was made, in order.
 pub spec fn OrderedList.all_reports(self) -> [Relabeling] { @ring.reports }
 
