@@ -29,6 +29,8 @@
 9. An emptied list has no items, whatever was done to it before. They count as removed, for rule 5.
 10. Emptying one list changes no other, not even a copy that I made of it earlier.
 11. Labels that I save as README.md says reopen in the same order, unchanged, with no report.
+12. A list reopened from only unlabeled records has about as much room to grow at either end as one
+    built by adding them.
 
 ## Other rules
 - A group is the word's high half, and nothing more: the items that share those 32 bits.
@@ -57,6 +59,9 @@
   records arrived together just after the holder. So a spread counts the records that have labels by
   then, and a place that an earlier spread has made room in needs none of its own. They're mended
   from the lowest up, but that order isn't promised.
+- If no record has a label, they start at 2^63 and go one group apart, as if they were added at the
+  end. More than 2^30 go closer, and leave the top quarter of the labels free. The room is promised,
+  but not the labels.
 - A record is reported exactly when it ends with another label than the one given: once, from the
   given label to the final one, with its index among the records.
 - It costs about as much as sorting the labels, however they repeat or crowd. The list takes no more

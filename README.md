@@ -126,6 +126,8 @@ fn main() {
   have enough free labels, every holder keeps its own. Where one has too few, the smallest sparse
   range around its holder is spread, as for a moved run. Labels that are merely close together are
   left alone, so the first insertion among 1, 2, 3 and so on may relabel them all.
+- **Importing.** If no record has a label, the list has about as much room, at both ends and between
+  neighbors, as one built by adding them at the end. Which labels they get isn't promised.
 - **Reports.** `report` gets a record's index and a `Relabeling`, once for each record that ends
   with another label than the one you gave. `from` is the one you gave, even if that's 0. So a
   list's own labels reopen with no report.
@@ -272,6 +274,10 @@ This table is for a million calls of one kind, from
 | Always inserting between the two newest items | 160 | 17 (21 over 20 million calls) |
 | Moving runs of four at random | 1,000 | 0 |
 
+The 0 for adding at an end needs room there. A new list has it, and so does one that's reopened from
+only unlabeled records. Saved labels such as 1, 2, 3 don't leave it: they have none at the front, so
+adding there relabels O(log n) items on average, as in any crowded place.
+
 ## What's proved
 These hold for every list and every sequence of calls, within the limits that follow them. The claims
 are on the calls in precedence.stet.
@@ -295,6 +301,9 @@ are on the calls in precedence.stet.
 - **Reopening keeps your labels if there's room.** If every repeated or unlabeled record has a free
   label where it belongs, the first record given with each label keeps it. So a list's own labels
   reopen unchanged, with no report. Which labels change when there isn't room is only tested.
+- **Unlabeled records get room to grow.** If no record has a label, half of all labels are left free
+  before the first item, and a quarter after the last. Neighbors are at least 2^32 apart, or 2^30 if
+  there are more than 2^30 records. How few reports later calls make is only tested.
 - **An emptied list has no items,** and those that it had are never in it again. `clear` is never
   refused. If the list has had fewer than two billion edits, it's then the same as a new one, apart
   from two numbers that tell its next items from its old ones. After more edits than that, it's only
@@ -330,6 +339,9 @@ The proofs have three limits:
   same labels as in linked.tests, where each place's newcomers arrive as a run. If just one place
   has any, model.tests also checks the range, with arithmetic of its own. test/reopen.stet reopens a
   million records in nine patterns, and limits the time loosely.
+- **How an imported list grows.** Unlabeled records have to get the labels of a linked list that
+  added them at the end. test/reopen.stet adds a million items at either end of such a list, mixed
+  with other insertions, and allows no report.
 - **Saving labels as this page says.** test/readme.sh tests the code that's shown here. Generated
   labels have to come back exact, and compare alike, as text and as signed numbers. Generated
   records and insertions have to reopen in order, with no report, after every transaction.

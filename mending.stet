@@ -35,6 +35,14 @@ pub spec fn has_room_everywhere(saved: [u64]) -> Bool {
   }
 }
 
+// Whether there's room around and between the labels, as OrderedList.has_room_to_grow says.
+pub spec fn leave_room(labels: [u64]) -> Bool {
+  least_step = if labels.size <= 1 << 30 { 1 << 32 } else { 1 << 30 }
+  every b in 0..labels.size {
+    1 << 63 <= labels[b] < 3 << 62 and (b == 0 or labels[b] - labels[b - 1] >= least_step)
+  }
+}
+
 // Whether the indexes and the labels both rise, within a row of this size.
 spec fn are_in_order(placed: [Placed], size: Int) -> Bool {
   every b in 0..placed.size {
@@ -66,6 +74,14 @@ pub fn mend(saved: [u64]) -> List<u64> {
     every k in 0..saved.size {
       if is_holder(saved, k) { result[k] == saved[k] }
     }
+  }
+
+  claim if saved.first() == 0 { leave_room(result) }
+
+  // The 0s are at the end, so if one is first, no record has a label.
+  if saved.first() == 0 {
+    spacing = Spacing.for_new_list(Count(saved.size))
+    return List.filled_by(saved.size, index => spacing.at(index))
   }
 
   // Places that have room are filled first, since a spread nearby could take that room away.

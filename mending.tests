@@ -14,7 +14,11 @@ test "unlabeled records share the end with the highest label's repeats" {
   expect mend([70, 70, 0, 0]) == [70, 70 + group, 70 + 2 * group, 70 + 3 * group]
   expect mend([max_label - 2, max_label - 2, 0]) == [max_label - 2, max_label - 1, max_label]
   expect mend([max_label - 1, max_label - 1, 0]) == [max_label - 12, max_label - 7, max_label - 2]
+}
+
+test "a row with no label starts in the middle, and goes one group apart" {
   expect mend([0]) == [1 << 63]
+  expect mend([0, 0, 0]) == [1 << 63, (1 << 63) + group, (1 << 63) + 2 * group]
 }
 
 test "a crowded place is spread over the smallest sparse range" {

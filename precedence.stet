@@ -11,7 +11,7 @@ part labels, layout, ordering, promises, ranks, reopening, ring, wear
 part proofs/layout, proofs/ordering, proofs/promises, proofs/ranks
 
 import ./block { Block, Fill, capacity }
-import ./mending { are_rising, has_room_everywhere, is_holder, mend }
+import ./mending { are_rising, has_room_everywhere, is_holder, leave_room, mend }
 import ./spacing {
   Count, Gap, Heading, Range, Spacing, Streak, labels_rise, max_label, position_bits, sparse_range,
 }

@@ -82,6 +82,16 @@ pub fn Gap.fit(self, count: Count, streak: Streak = Streak {}) -> Spacing? {
   Spacing { first, step }
 }
 
+// Chooses labels for all of a new list's items at once. Sharing the whole gap evenly would leave
+// the ends no room to grow. So they start in the middle and go one group apart, as added items do.
+// More than 2^30 go closer, so that they never take more than a quarter of the labels.
+pub fn Spacing.for_new_list(count: Count) -> Spacing {
+  claim result.lies_within(count, (1 << 63) - 1, (3 << 62) - 1)
+  claim result.step >= if count <= 1 << 30 { 1 << 32 } else { 1 << 30 }
+
+  Spacing { first: 1 << 63, step: min(group_size, (1 << 62) / count) }
+}
+
 // The labels that differ only in the bits of `mask`. Their number is a power of two, and the lowest
 // is a multiple of it.
 pub data Range { low: u64, mask: u64 } where mask <= max_label - low
