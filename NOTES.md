@@ -73,7 +73,8 @@
   a new list.
 - The list then takes about as little memory as a new one. Removing items one by one needn't give
   any back.
-- It takes no longer than removing the items one by one.
+- It takes the time to give all that memory back, which depends on the most items that the list has
+  held since it was last emptied. With few of them left, that's longer than removing those few.
 - The exception is a list that has had 2^31 or more removals and emptyings in all, whose slots may be
   worn. It keeps 16 bytes for each slot up to the highest worn one, which at worst is all of them,
   and `clear` reads every slot. A slot that has run out of generations is still skipped.

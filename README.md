@@ -242,6 +242,8 @@ numbers, which keep the order. That's 20 in all if you only add at the ends, and
 block is as empty as it can get. Removing items one by one gives no memory back, but `clear` does.
 It reads no item, so it only takes the time to free them: under a millisecond for a million, where
 removing them takes about 20. `stet build test/clear.stet -o tmp/clear && tmp/clear` measures that.
+The items that were removed earlier count too, so with one left of ten million it takes a few
+milliseconds, which is longer than removing that one.
 
 Comparing and removing take constant time. An insertion relabels O(log n) items on average, though a
 rare one can relabel most of the list. Moving a run costs about as much as inserting its items,

@@ -1,5 +1,5 @@
 // Empties lists of a million items. It fails if they keep their memory, or if that takes longer
-// than removing the items, and prints the figures.
+// than removing the items while at least a tenth are left, and prints the figures.
 import precedence { OrderedList }
 import unix
 
