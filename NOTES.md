@@ -1,14 +1,7 @@
 # Notes
 
 ## Open questions about the spec
-1. **Is it enough that an emptied list's items have a new list's slots, without being equal to a new
-   list's Items?** If they were equal, a cancelled job's Item would be taken for the next job in its
-   slot, against rule 5. So "the same changes" is read as the same slots and labels, in the same
-   order.
-2. **May a list keep some memory once it has outlasted two billion removals?** An Item has 32 bits
-   to tell it from the others that have had its slot, so a list can't start over forever and keep
-   rule 5. The rule wins, as "Emptying" says below. The other way is a 16-byte Item, which would cost
-   every caller memory.
+None.
 
 ## Rules that must always hold
 1. Comparing two current labels always agrees with the list's order.
@@ -70,11 +63,12 @@
 ### Emptying
 - `clear` works on any list. It's never refused, and reports nothing.
 - Slots and labels start over: the same edits give the same slots, labels and reported changes as in
-  a new list.
+  a new list. Its Items needn't equal a new list's, since old ones have to stay removed.
 - The list then takes about as little memory as a new one. Removing items one by one needn't give
   any back.
 - It takes the time to give all that memory back, which depends on the most items that the list has
   held since it was last emptied. With few of them left, that's longer than removing those few.
 - The exception is a list that has had 2^31 or more removals and emptyings in all, whose slots may be
-  worn. It keeps 16 bytes for each slot up to the highest worn one, which at worst is all of them,
-  and `clear` reads every slot. A slot that has run out of generations is still skipped.
+  worn, even if just one was busy. It keeps 16 bytes for each slot up to the highest worn one, which
+  at worst is all of them, and `clear` reads every slot. A slot that has run out of generations is
+  still skipped.

@@ -78,10 +78,10 @@ fn main() {
   again. So an emptied list's Items have a new list's slots, but aren't equal to its Items.
 - **After two billion removals, it may keep some memory.** An Item has 32 bits to tell it from the
   others that have had its slot. Once a list has had 2^31 removals and emptyings in all, some slots
-  may be worn, and it has to remember those. It then keeps 16 bytes for each slot up to the highest
-  worn one, which at worst is all of them, and `clear` takes about 4 ms for a million slots. A slot
-  that has used up its 32 bits is skipped. If that matters, replace the list with a new one, and
-  drop all your old Items.
+  may be worn, even if just one was busy, and it has to remember those. It then keeps 16 bytes for
+  each slot up to the highest worn one, which at worst is all of them, and `clear` takes about 4 ms
+  for a million slots. A slot that has used up its 32 bits is skipped. If that matters, replace the
+  list with a new one, and drop all your old Items.
 
 ## Saving and reopening
 Save each record's label, and give them all to `reopen` after a restart. It can't tell that labels
