@@ -1,5 +1,9 @@
-// A plain version of the list, which checks every rule in NOTES.md after each call. It uses only
-// what a caller can, and does its arithmetic by division and not by masks.
+// A plain version of the list. After each call it checks the order, the refusals, the reports,
+// which labels were allowed to change, and that removed items stay removed. It uses only what a
+// caller can, and does its arithmetic by division and not by masks.
+//
+// It doesn't check that relabelings are few on average, README.md's ways of saving, that emptying
+// leaves a copy alone, or an import's room to grow. Those rules have tests of their own.
 import random
 import ./precedence { Item, Label, OrderedList, Place, Refusal, Relabeling }
 
