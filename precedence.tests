@@ -82,6 +82,12 @@ test "an item at an end starts a group, and one in between takes a position" {
   expect halves == [(0x8000_0000, 0), (0x8000_0000, 0x8000_0000), (0x8000_0001, 0)]
 }
 
+test "a label's group is its high half, and its position is its low half" {
+  labels = [Label(1), Label((1 << 32) - 1), Label(1 << 32), Label(u64.max_value())]
+  expect labels.map(label => label.group()) == [0, 0, 1, 4294967295]
+  expect labels.map(label => label.position()) == [1, 4294967295, 0, 4294967295]
+}
+
 test "the last free label is used before anything is relabeled" {
   var list = list_with([1000, 1002])
   _ = list.insert(:after(list.at(0)), no_report)
@@ -197,6 +203,10 @@ test "a removed item is the reason that's given, whatever else is wrong with a m
 
 test "every refusal has its own message" {
   expect Set.of(Refusal.all.map(refusal => "{refusal}")).size == Refusal.all.size
+  expect "{Refusal.unknown_item}" == "the item isn't in the list"
+  expect "{Refusal.backward_run}" == "the run's last item comes before its first"
+  expect "{Refusal.place_inside_run}" == "a run can't be moved to a place inside itself"
+  expect "{Refusal.full}" == "the list has no slots left"
 }
 
 test "a removed item's label is free for the next one" {
@@ -624,6 +634,43 @@ test "a record that comes after the highest word is spread below it" {
   opened = reopened([7, max_label, each(max_label, 0)])
   expect opened.order() == [0, 1, 2] and opened.list.labels() == [7, max_label - 5, max_label - 2]
   expect opened.reports.map(report => report.0) == [1, 2]
+}
+
+test "a moved item that a spread leaves with its label isn't reported" {
+  var list = reopened([8, 10, 11]).list, changes = List<Relabeling>()
+  [a, b, c] = list.items().list() else panic("there are three")
+  list.move(a, :after(b), change => changes.push(change))
+  expect list.items().list() == [b, a, c] and list.labels() == [3, 8, 13]
+  expect changes
+    == [Relabeling { item: b, from: 10, to: 3 }, Relabeling { item: c, from: 11, to: 13 }]
+}
+
+test "a reopened list's slots go in its order, and the latest to be vacated is used first" {
+  var opened = reopened([300, 0, 100, 200])
+  expect opened.items.map(item => item.slot) == [3, 4, 1, 2]
+  opened.list.remove(opened.items[3])
+  opened.list.remove(opened.items[1])
+  expect opened.list.add_items(3).map(item => item.slot) == [4, 2, 5]
+}
+
+test "an item at an end that has less than a group left takes the middle of it" {
+  var list = reopened([100, max_label - 100]).list
+  _ = list.insert(:first, no_report)
+  _ = list.insert(:last, no_report)
+  expect list.labels() == [50, 100, max_label - 100, max_label - 50]
+}
+
+test "a copy that's made just after a removal goes its own way" {
+  var list = reopened([10, 20, 30]).list, changes = List<Relabeling>()
+  [a, b, c] = list.items().list() else panic("there are three")
+  list.remove(b)
+  var other = copy list
+
+  added = other.insert(:after(a), no_report)
+  list.move(c, :first, change => changes.push(change))
+  expect other.items().list() == [a, added, c] and other.labels() == [10, 20, 30]
+  expect list.items().list() == [c, a] and list.labels() == [5, 10]
+  expect changes == [Relabeling { item: c, from: 30, to: 5 }]
 }
 
 test "a reopened list has the blocks of one that was built by appending" {

@@ -12,6 +12,10 @@ test "README: the lowest, middle and highest words come back exact" {
   expect to_text(Label(word)) == text and from_text(text) == Label(word)
 }
 
+test "README: text that isn't a 64-bit word is read as none" {
+  expect from_text(each("18446744073709551616", "-1", "9.223372036854776e18", "")) is none
+}
+
 test "README: labels that are too close for floating point sort and reopen in either form" {
   var list = OrderedList.new()
   sea = list.insert(:last, _ => {})
