@@ -1,9 +1,11 @@
 import random
+import ./crowds { Crowd, Saved, crowded_list, step_in }
 import ./linked { Change, Linked }
 import ./model { Checked, Spot, Step, records_by_label }
+import ./twins { Twins, plain }
 
 // Builds a list whose items have these labels, to reach crowds that would take billions of calls.
-fn list_with(labels: [u64]) -> OrderedList {
+pub fn list_with(labels: [u64]) -> OrderedList {
   var list = OrderedList.new()
   for label in labels {
     item = list.insert(:last, _ => {}) catch _ { panic("a short list has room") }
@@ -11,6 +13,14 @@ fn list_with(labels: [u64]) -> OrderedList {
   }
 
   list
+}
+
+fn no_report(change: Relabeling) { panic("nothing should be relabeled, but there was {change}") }
+
+fn OrderedList.add_items(edit self, count: Size) -> List<Item> {
+  var items = List<Item>()
+  for _ in 0..count { items.push(@insert(:last, no_report)) }
+  items
 }
 
 fn OrderedList.labels(self) -> List<u64> { @items().map(item => @ring.nodes[item.slot].label) }
@@ -50,7 +60,33 @@ fn OrderedList.state(self) -> State {
   }
 }
 
-fn no_report(change: Relabeling) { panic("nothing should be relabeled, but there was {change}") }
+// Checks the rules at the top of ring.stet, and that no block has been lost.
+pub fn expect_sound_ring(list: OrderedList) {
+  ring = list.ring
+  expect ring.blocks[rim].size == 0 and ring.blocks[rim].slots.all(slot => slot == ends)
+  var previous = rim, count = 1
+  while ring.blocks[previous].next != rim {
+    number = ring.blocks[previous].next
+    block = ring.blocks[number]
+    expect block.previous == previous and block.size > 0
+    expect previous == rim or max(block.size, ring.blocks[previous].size) >= small_size
+    for index, slot in block.slots[..block.size] {
+      expect ring.nodes[slot].block == number or ring.is_leaving(Position { block: number, index })
+    }
+
+    previous = number
+    count += 1
+  }
+
+  expect ring.blocks[rim].previous == previous
+  var vacant = ring.vacant_block
+  while vacant != rim {
+    vacant = ring.blocks[vacant].next
+    count += 1
+  }
+
+  expect count == ring.blocks.size
+}
 
 test "an empty list has no items" {
   list = OrderedList.new()
@@ -284,25 +320,6 @@ test "an item that a list never had is refused" {
   expect list.labels() == [10] and list.size == 1
 }
 
-// The labels that a crowd starts from. The middle two put it across a boundary that only a large
-// range spans.
-table Crowd     | start: u64 {
-  front         | 1
-  across_groups | (5 << 32) - 4
-  across_halves | (1 << 63) - 4
-  back          | max_label - 11
-}
-
-// Has an item at each of 12 consecutive labels, apart from those whose bit is set in `holes`.
-fn crowded_list(crowd: Crowd, holes: u16) -> OrderedList {
-  var labels = List<u64>()
-  for offset in 0..12 {
-    if (holes >> offset) % 2 == 0 { labels.push(crowd.start + u64(offset)) }
-  }
-
-  list_with(labels)
-}
-
 test "a new list agrees with the plain version" (steps: List<Step>) {
   var checked = Checked.new(OrderedList.new())
   for step in steps { checked.take_step(step) }
@@ -343,149 +360,6 @@ test "a long run of steps in one neighborhood agrees with the plain version" {
   }
 
   expect checked.spreads >= 10
-}
-
-fn step_in(crowd: Crowd, size: Size, edit rng: random.Rng) -> Step {
-  match rng.below(10) {
-    0 => :remove(u16(rng.below(size)))
-    1 | 2 => {
-      first = rng.below(size)
-      :move_run(
-        u16(first),
-        u16(rng.between(first, min(first + 30, size - 1))),
-        spot_in(crowd, size, edit rng),
-      )
-    }
-    else => :insert(spot_in(crowd, size, edit rng))
-  }
-}
-
-// Picks a spot at or beside the heart of the crowd.
-fn spot_in(crowd: Crowd, size: Size, edit rng: random.Rng) -> Spot {
-  heart = match crowd {
-    :front => 0
-    :across_groups | :across_halves => size / 2
-    :back => size - 2
-  }
-
-  index = u16(heart + rng.below(2))
-  if rng.chance(0.5) { :before(index) } else { :after(index) }
-}
-
-// A list and the linked version of it, which are given the same calls.
-type Twins { list: OrderedList, linked: Linked, order: List<Item> }
-
-// Starts with `size` items, whose labels are `step` apart.
-fn Twins.new(size: Size, step: u64) -> Twins {
-  labels = List.filled_by(size, index => u64(index + 1) * step)
-  list = list_with(labels)
-  order = list.items().list()
-  Twins { list, linked: Linked.with_labels(labels), order }
-}
-
-// Names the place that has `at` items before it, from one side or the other.
-fn Twins.place(self, at: Int, is_after: Bool) -> Place {
-  if is_after {
-    return if at == 0 { :first } else { :after(@order[at - 1]) }
-  }
-
-  if at == @order.size { :last } else { :before(@order[at]) }
-}
-
-fn Twins.slot_at(self, at: Int) -> u32 { @order.get(at)?.slot else linked.ends }
-
-fn Twins.insert(edit self, at: Int, is_after: Bool) {
-  var changes = List<Change>()
-  item = @list.insert(@place(at, is_after), change => changes.push(plain(change)))
-  slot = @linked.insert_after(@slot_at(at - 1))
-  expect item.slot == slot and changes == @linked.changes
-  @order.insert(at, item)
-}
-
-fn Twins.remove(edit self, at: Int) {
-  item = @order.remove(at)
-  @list.remove(item)
-  @linked.remove(item.slot)
-}
-
-// Moves the items from `start` up to `end`, so that `at` of the others are before them.
-fn Twins.move_run(edit self, start: Int, end: Int, at: Int, is_after: Bool) {
-  run = copy @order[start..end]
-  (first, last) = (@order[start], @order[end - 1])
-  @order.remove_range(start, end)
-
-  var changes = List<Change>()
-  @list.move_run(first, last, @place(at, is_after), change => changes.push(plain(change)))
-  @linked.move_after(first.slot, last.slot, @slot_at(at - 1))
-  expect changes == @linked.changes
-  @order.replace_range(at, at, run)
-}
-
-fn plain(change: Relabeling) -> Change {
-  Change { slot: change.item.slot, from: u64(change.from), to: u64(change.to) }
-}
-
-// Checks the rules at the top of ring.stet, and that no block has been lost.
-fn Ring.expect_sound(self) {
-  expect @blocks[rim].size == 0 and @blocks[rim].slots.all(slot => slot == ends)
-  var previous = rim, count = 1
-  while @blocks[previous].next != rim {
-    number = @blocks[previous].next
-    block = @blocks[number]
-    expect block.previous == previous and block.size > 0
-    expect previous == rim or max(block.size, @blocks[previous].size) >= small_size
-    for index, slot in block.slots[..block.size] {
-      expect @nodes[slot].block == number or @is_leaving(Position { block: number, index })
-    }
-
-    previous = number
-    count += 1
-  }
-
-  expect @blocks[rim].previous == previous
-  var vacant = @vacant_block
-  while vacant != rim {
-    vacant = @blocks[vacant].next
-    count += 1
-  }
-
-  expect count == @blocks.size
-}
-
-fn Twins.expect_alike(self) {
-  @list.ring.expect_sound()
-  expect @list.items().list() == @order and @list.size == @order.size
-  expect @list.first() == @order.first() and @list.last() == @order.last()
-  for at, item in @order {
-    expect u64(@list.label(item)) == @linked.label(item.slot)
-    expect @list.previous(item) == @order.get(at - 1) and @list.next(item) == @order.get(at + 1)
-  }
-}
-
-// Makes a few calls of one kind around one spot, as an editor does.
-fn Twins.edit_somewhere(edit self, edit rng: random.Rng) {
-  var at = match rng.below(6) {
-    0 => 0
-    1 => @order.size
-    else => rng.between(0, @order.size)
-  }
-
-  kind = rng.below(4)
-  for _ in 0..rng.between(1, 20) {
-    size = @order.size
-    at = (at + rng.between(-1, 1)).clamp(0, size)
-    if size == 0 or kind == 0 or kind == 1 and rng.chance(0.5) {
-      @insert(at, rng.chance(0.5))
-    } else if kind < 3 {
-      @remove(min(at, size - 1))
-    } else {
-      start = rng.below(size)
-      count = rng.between(1, min(size - start, if rng.chance(0.8) { 20 } else { size }))
-      @move_run(start, start + count, min(at, size - count), rng.chance(0.5))
-    }
-
-    @expect_alike()
-  }
 }
 
 test "the list gives the linked version's answers" (seed: u32, size: u8, is_crowded: Bool) {
@@ -676,7 +550,7 @@ test "a copy that's made just after a removal goes its own way" {
 test "a reopened list has the blocks of one that was built by appending" {
   opened = reopened(List.filled_by(3 * capacity, index => u64(index / 2)))
   expect opened.list.ring.block_sizes() == [capacity, capacity, capacity]
-  opened.list.ring.expect_sound()
+  expect_sound_ring(opened.list)
 }
 
 // Checks a reopening against the plain version and the linked one.
@@ -685,17 +559,6 @@ fn checked_reopening(words: [u64]) -> Checked {
   linked = Linked.reopened(records_by_label(words).map(record => words[record]))
   expect checked.list.labels() == linked.labels()
   checked
-}
-
-// A record's saved label, which is likely to meet another's.
-type Saved = missing | anywhere(u64) | in_crowd(u8)
-
-fn Saved.word(self, crowd: Crowd) -> u64 {
-  match self {
-    :missing => 0
-    :anywhere(word) => word
-    :in_crowd(offset) => crowd.start + u64(offset % 12)
-  }
 }
 
 test "a reopened list agrees with the other versions" (
@@ -750,12 +613,6 @@ test "unlabeled records have about as much room everywhere as added ones" (size:
   _ = built.add_items(size)
   room = reopened(List.filled(size, no_label)).list.room()
   for at, free in built.room() { expect room[at] >= free - free / 10 }
-}
-
-fn OrderedList.add_items(edit self, count: Size) -> List<Item> {
-  var items = List<Item>()
-  for _ in 0..count { items.push(@insert(:last, no_report)) }
-  items
 }
 
 fn OrderedList.expect_empty(self) {
