@@ -1,3 +1,7 @@
+// Tests of the order that the calls keep, of their refusals, and of generated mixes of them all.
+//
+// The tests of one part of the list are beside it, in labels.tests, ring.tests, reopening.tests and
+// wear.tests. They can use the helpers at the top of this file.
 import random
 import ./crowds { Crowd, crowded_list, step_in }
 import ./model { Checked, Spot, Step }
@@ -101,6 +105,8 @@ pub fn expect_sound_ring(list: OrderedList) {
   expect count == ring.blocks.size
 }
 
+// The order.
+
 test "an empty list has no items" {
   list = OrderedList.new()
   expect list.size == 0 and list.first() is none and list.last() is none
@@ -122,69 +128,10 @@ test "items go where they're put" {
   expect list.precedes(a, d) and not list.precedes(d, a) and not list.precedes(c, c)
 }
 
-test "an item at an end starts a group, and one in between takes a position" {
-  var list = OrderedList.new()
-  a = list.insert(:last, no_report)
-  c = list.insert(:last, no_report)
-  b = list.insert(:after(a), no_report)
-  halves = [a, b, c].map(item => (list.label(item).group(), list.label(item).position()))
-  expect halves == [(0x8000_0000, 0), (0x8000_0000, 0x8000_0000), (0x8000_0001, 0)]
-}
-
 test "a label's group is its high half, and its position is its low half" {
   labels = [Label(1), Label((1 << 32) - 1), Label(1 << 32), Label(u64.max_value())]
   expect labels.map(label => label.group()) == [0, 0, 1, 4294967295]
   expect labels.map(label => label.position()) == [1, 4294967295, 0, 4294967295]
-}
-
-test "the last free label is used before anything is relabeled" {
-  var list = list_with([1000, 1002])
-  _ = list.insert(:after(list.at(0)), no_report)
-  expect list.labels() == [1000, 1001, 1002]
-}
-
-test "a crowd is spread over the smallest sparse range, and only what changed is reported" {
-  // With the new item, 64 to 79 has 4 items in 16 labels, and 64 to 95 has 5 in 32.
-  var list = list_with([63, 67, 68, 69, 95, 96]), changes = List<Relabeling>()
-  _ = list.insert(:after(list.at(1)), change => changes.push(change))
-  expect list.labels() == [63, 67, 73, 79, 85, 91, 96]
-  expect changes == [
-    Relabeling { item: list.at(3), from: 68, to: 79 },
-    Relabeling { item: list.at(4), from: 69, to: 85 },
-    Relabeling { item: list.at(5), from: 95, to: 91 },
-  ]
-}
-
-test "there's room before the lowest label and after the highest" {
-  var list = list_with([1, max_label])
-  _ = list.insert(:first, _ => {})
-  _ = list.insert(:last, _ => {})
-  expect list.labels() == [2, 5, max_label - 5, max_label - 2]
-}
-
-test "typing between two items relabels nothing, in either direction" {
-  var list = list_with([1 << 32, 2 << 32])
-  is_forward = each(true, false)
-  place: Place = if is_forward { :before(list.at(1)) } else { :after(list.at(0)) }
-  for _ in 0..80_000 { _ = list.insert(place, no_report) }
-  expect list.size == 80_002 and list.labels().is_sorted()
-}
-
-test "a run that fits in the gap changes only its own labels" {
-  var list = list_with([10, 13, 20, 30, 40]), changes = List<Relabeling>()
-  [a, b, c, d, e] = list.items().list() else panic("there are five")
-  list.move_run(c, d, :after(a), change => changes.push(change))
-  expect list.items().list() == [a, c, d, b, e]
-  expect changes
-    == [Relabeling { item: c, from: 20, to: 11 }, Relabeling { item: d, from: 30, to: 12 }]
-}
-
-test "a run that's one label short of fitting is spread out with its new neighbors" {
-  var list = list_with([10, 12, 100, 200, 300]), changes = List<Relabeling>()
-  [a, b, c, d, e] = list.items().list() else panic("there are five")
-  list.move_run(c, d, :after(a), change => changes.push(change))
-  expect list.items().list() == [a, c, d, b, e] and list.labels() == [4, 11, 18, 25, 300]
-  expect changes.map(change => change.item) == [a, c, d, b]
 }
 
 test "one item can be moved to either end" {
@@ -203,6 +150,8 @@ test "moving a run to where it already is changes nothing" {
   list.move_run(a, d, each(Place.first, :last), no_report)
   expect list.state() == before.state()
 }
+
+// Refusals.
 
 test "a move that makes no sense is refused, and changes nothing" {
   var list = list_with([10, 20, 30, 40])
@@ -236,13 +185,6 @@ test "every refusal has its own message" {
   expect "{Refusal.full}" == "the list has no slots left"
 }
 
-test "a removed item's label is free for the next one" {
-  var list = list_with([10, 11, 12])
-  list.remove(list.at(1))
-  _ = list.insert(:after(list.at(0)), no_report)
-  expect list.labels() == [10, 11, 12]
-}
-
 test "an item that a list never had is refused" {
   var list = list_with([10]), longer = list_with([10, 20])
   stranger = longer.at(1)
@@ -251,6 +193,8 @@ test "an item that a list never had is refused" {
   expect list.insert(:after(stranger), no_report) fails :unknown_item
   expect list.labels() == [10] and list.size == 1
 }
+
+// Generated calls, against the plain version and the linked one.
 
 test "a new list agrees with the plain version" (steps: List<Step>) {
   var checked = Checked.new(OrderedList.new())
@@ -295,88 +239,4 @@ test "the list gives the linked version's answers" (seed: u32, size: u8, is_crow
 test "the list still gives the linked version's answers after many edits" {
   var twins = Twins.new(each(0, 150), 3), rng = random.new(each(1, 2))
   for _ in 0..60 { twins.edit_somewhere(edit rng) }
-}
-
-fn Ring.block_sizes(self) -> List<u32> {
-  var sizes = List<u32>(), block = @blocks[rim].next
-  while block != rim {
-    sizes.push(@blocks[block].size)
-    block = @blocks[block].next
-  }
-
-  sizes
-}
-
-test "adding at either end fills each block" {
-  var list = OrderedList.new()
-  place = each(Place.first, :last)
-  for _ in 0..3 * capacity { _ = list.insert(place, no_report) }
-  expect list.ring.block_sizes() == [capacity, capacity, capacity]
-}
-
-test "moving away a block that's between two small ones joins them" {
-  var twins = Twins.new(5 * capacity, 1 << 40)
-  for _ in 1..capacity { twins.remove(3 * capacity) }
-  for _ in 1..capacity { twins.remove(capacity) }
-  twins.list.ring.finish_removal()
-  expect twins.list.ring.block_sizes() == [capacity, 1, capacity, 1, capacity]
-
-  for _ in half..capacity { twins.remove(capacity + 1) }
-  twins.move_run(capacity + 1, capacity + 1 + half, 0, true)
-  twins.expect_alike()
-  expect twins.list.ring.block_sizes() == [half, capacity, 2, capacity]
-}
-
-// The insertion takes the removed item's slot, which may still be in its old block.
-test "an insertion agrees with the linked version wherever the latest removal was" {
-  size = 3 * capacity
-  start = Twins.new(size, each(u64(1), 1 << 40))
-  edges = [0, 1, capacity - 1, capacity, capacity + 1, 2 * capacity - 1, 2 * capacity, size - 1]
-  for removed in edges {
-    for at in edges {
-      for is_after in [true, false] {
-        var twins = copy start
-        twins.remove(removed)
-        twins.insert(at, is_after)
-        twins.expect_alike()
-      }
-    }
-  }
-}
-
-test "a list whose only item has been removed is empty" {
-  var twins = Twins.new(1, 10)
-  twins.remove(0)
-  twins.expect_alike()
-  twins.insert(0, each(true, false))
-  twins.expect_alike()
-}
-
-test "a moved item that a spread leaves with its label isn't reported" {
-  var list = reopened([8, 10, 11]).list, changes = List<Relabeling>()
-  [a, b, c] = list.items().list() else panic("there are three")
-  list.move(a, :after(b), change => changes.push(change))
-  expect list.items().list() == [b, a, c] and list.labels() == [3, 8, 13]
-  expect changes
-    == [Relabeling { item: b, from: 10, to: 3 }, Relabeling { item: c, from: 11, to: 13 }]
-}
-
-test "an item at an end that has less than a group left takes the middle of it" {
-  var list = reopened([100, max_label - 100]).list
-  _ = list.insert(:first, no_report)
-  _ = list.insert(:last, no_report)
-  expect list.labels() == [50, 100, max_label - 100, max_label - 50]
-}
-
-test "a copy that's made just after a removal goes its own way" {
-  var list = reopened([10, 20, 30]).list, changes = List<Relabeling>()
-  [a, b, c] = list.items().list() else panic("there are three")
-  list.remove(b)
-  var other = copy list
-
-  added = other.insert(:after(a), no_report)
-  list.move(c, :first, change => changes.push(change))
-  expect other.items().list() == [a, added, c] and other.labels() == [10, 20, 30]
-  expect list.items().list() == [c, a] and list.labels() == [5, 10]
-  expect changes == [Relabeling { item: c, from: 30, to: 5 }]
 }

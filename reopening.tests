@@ -101,12 +101,6 @@ test "a reopened list's slots go in its order, and the latest to be vacated is u
   expect opened.list.add_items(3).map(item => item.slot) == [4, 2, 5]
 }
 
-test "a reopened list has the blocks of one that was built by appending" {
-  opened = reopened(List.filled_by(3 * capacity, index => u64(index / 2)))
-  expect opened.list.ring.block_sizes() == [capacity, capacity, capacity]
-  expect_sound_ring(opened.list)
-}
-
 test "unlabeled records have about as much room everywhere as added ones" (size: ImportSize) {
   var built = OrderedList.new()
   _ = built.add_items(size)
