@@ -18,6 +18,47 @@ fn Trend.heading_to(self, neighbors: Neighbors) -> Heading {
   if neighbors.next == latest.first { :backward } else { :elsewhere }
 }
 
+// How a run came to its place. One that's inserted is a single new item.
+type Arrival = inserted | moved
+
+// Labels the `count` items that have just been put between the neighbors. They take free labels if
+// there are enough, and otherwise a range around them is spread.
+inline fn Ring.label_run(
+  edit self,
+  arrival: Arrival,
+  run: Run,
+  count: Count,
+  neighbors: Neighbors,
+  edit trend: Trend,
+  report: fn(Relabeling),
+) {
+  spec was = old self
+  spec start = was.rank(run.first)
+  proved require @has_arrivals(start, count, neighbors) and @rank(run.last) == start + count - 1
+  proved require match arrival {
+    :inserted => count == 1 and @nodes[run.first].label == no_label
+    :moved => @is_settled()
+  }
+
+  claim @has_labeled(was, start, count, neighbors)
+
+  proof neighbors_leave_gap(self, start, count, neighbors)
+  trend.note(run, neighbors)
+  gap = @gap_between(neighbors)
+  if gap.fit(count, trend.streak) is some(spacing) {
+    match arrival {
+      // `assign` would do the same, but has to search the item's block first.
+      :inserted => @nodes[run.first].label = spacing.first
+      :moved => @assign(@position_of(run.first), count, spacing, report)
+    }
+
+    prove spacing.first == spacing.label(0)
+    proof relabeling_is_ordered(was, self, start, count, spacing, gap.below, gap.top)
+  } else {
+    @spread_around(run, count, neighbors.previous, report)
+  }
+}
+
 inline fn Ring.gap_between(self, neighbors: Neighbors) -> Gap {
   top = if neighbors.next == ends { max_label } else { @nodes[neighbors.next].label - 1 }
   Gap { below: @nodes[neighbors.previous].label, top }

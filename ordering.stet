@@ -136,3 +136,28 @@ spec fn Ring.has_reported(self, was: Ring) -> Bool {
         or any k in start..@reports.size { @reports[k].item.slot == slot }
     }
 }
+
+// Whether `count` slots have been put at `start`, between the neighbors, and only need labels.
+spec fn Ring.has_arrivals(self, start: Int, count: Int, neighbors: Neighbors) -> Bool {
+  @is_tidy()
+    and @is_ordered_except(start, count)
+    and 0 <= start < start + count <= @ranks.count < 1 << 32
+    and @has_at(start - 1, neighbors.previous)
+    and @has_at(start + count, neighbors.next)
+}
+
+// Whether those slots now have their labels, with no more relabeling than the rules allow.
+spec fn Ring.has_labeled(self, was: Ring, start: Int, count: Int, neighbors: Neighbors) -> Bool {
+  require neighbors.previous < was.nodes.size, neighbors.next < was.nodes.size
+
+  below = was.nodes[neighbors.previous].label
+  top = if neighbors.next == ends { max_label } else { was.nodes[neighbors.next].label - 1 }
+  @is_relabeling_of(was)
+    and @is_ordered()
+    and @has_reported(was)
+    and if top - below >= count {
+      @keeps_labels_outside(was, start, start + count)
+    } else {
+      @has_stayed_in_every_room(was, start, count, below)
+    }
+}

@@ -363,23 +363,10 @@ pub simd fn OrderedList.insert(edit self, place: Place, report: fn(Relabeling)) 
   @size += 1
   @ring.add_slot(at, slot)
   proof insertion_keeps_ordering(before.ring, @ring, index, slot)
-  proof neighbors_leave_gap(@ring, index, 1, neighbors)
   spec placed = @ring
 
-  run = Run { first: slot, last: slot }
-  @trend.note(run, neighbors)
-  gap = @ring.gap_between(neighbors)
-  if gap.fit(1, @trend.streak) is some(spacing) {
-    @ring.nodes[slot].label = spacing.first
-    prove spacing.first == spacing.label(0)
-    proof relabeling_is_ordered(placed, @ring, index, 1, spacing, gap.below, gap.top)
-  } else {
-    @ring.spread_around(run, 1, neighbors.previous, report)
-  }
-
-  proof free_labels_are_in_gap(was, self, index, 1, neighbors, placed)
-  proof least_is_spread(was, self, index, 1, neighbors.previous, placed)
-  proof items_are_reported(was, placed, self)
+  @ring.label_run(:inserted, Run { first: slot, last: slot }, 1, neighbors, edit @trend, report)
+  proof labeling_keeps_promises(was, placed, self, index, 1, neighbors)
   @ring.item_in(slot)
 }
 
@@ -489,21 +476,10 @@ pub simd fn OrderedList.move_run(
   spec before = self
   moved = @ring.move_slots(run, neighbors.previous)
   proof move_keeps_ordering(before.ring, @ring, start, count, to)
-  proof neighbors_leave_gap(@ring, to, count, neighbors)
   spec placed = @ring
 
-  @trend.note(run, neighbors)
-  gap = @ring.gap_between(neighbors)
-  if gap.fit(moved, @trend.streak) is some(spacing) {
-    @ring.assign(@ring.position_of(run.first), moved, spacing, report)
-    proof relabeling_is_ordered(placed, @ring, to, count, spacing, gap.below, gap.top)
-  } else {
-    @ring.spread_around(run, moved, neighbors.previous, report)
-  }
-
-  proof free_labels_are_in_gap(was, self, to, count, neighbors, placed)
-  proof least_is_spread(was, self, to, count, neighbors.previous, placed)
-  proof items_are_reported(was, placed, self)
+  @ring.label_run(:moved, run, moved, neighbors, edit @trend, report)
+  proof labeling_keeps_promises(was, placed, self, to, count, neighbors)
 }
 
 // Moves one item, as move_run does.

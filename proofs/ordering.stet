@@ -75,9 +75,7 @@ proof fn widening_stays_in_room(
 
 // The neighbors of the slots that have arrived leave a gap that no other slot's label is in.
 proof fn neighbors_leave_gap(ring: Ring, start: Int, count: Int, neighbors: Neighbors) {
-  require ring.is_tidy(), ring.is_ordered_except(start, count)
-  require start >= 0, count >= 1, start + count <= ring.ranks.count
-  require ring.has_at(start - 1, neighbors.previous), ring.has_at(start + count, neighbors.next)
+  require ring.has_arrivals(start, count, neighbors)
 
   spec below = ring.nodes[neighbors.previous].label
   spec top = if neighbors.next == ends { max_label } else { ring.nodes[neighbors.next].label - 1 }

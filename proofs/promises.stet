@@ -2,6 +2,25 @@
 
 part of precedence
 
+// `placed` is the ring once the items were in their place, and before they were labeled.
+proof fn labeling_keeps_promises(
+  was: OrderedList,
+  placed: Ring,
+  now: OrderedList,
+  start: Int,
+  count: Int,
+  neighbors: Neighbors,
+) {
+  require placed.has_items_of(was), placed.has_arrivals(start, count, neighbors)
+  require now.ring.has_labeled(placed, start, count, neighbors)
+  claim now.has_used_free_labels(was, start, count) and now.has_spread_least(was, start, count)
+  claim now.has_reported(was)
+
+  free_labels_are_in_gap(was, now, start, count, neighbors, placed)
+  least_is_spread(was, now, start, count, neighbors.previous, placed)
+  items_are_reported(was, placed, now)
+}
+
 proof fn least_is_spread(
   was: OrderedList,
   now: OrderedList,
