@@ -44,7 +44,7 @@ inline fn Ring.label_run(
 
   proof neighbors_leave_gap(self, start, count, neighbors)
   trend.note(run, neighbors)
-  gap = @gap_between(neighbors)
+  gap = Gap.between(@nodes[neighbors.previous].label, @nodes[neighbors.next].label)
   if gap.fit(count, trend.streak) is some(spacing) {
     match arrival {
       // `assign` would do the same, but has to search the item's block first.
@@ -57,11 +57,6 @@ inline fn Ring.label_run(
   } else {
     @spread_around(run, count, neighbors.previous, report)
   }
-}
-
-inline fn Ring.gap_between(self, neighbors: Neighbors) -> Gap {
-  top = if neighbors.next == ends { max_label } else { @nodes[neighbors.next].label - 1 }
-  Gap { below: @nodes[neighbors.previous].label, top }
 }
 
 // Finds the smallest aligned range that holds the label just before the run, and is sparse enough

@@ -130,7 +130,7 @@ fn place_where_free(saved: [u64]) -> List<Placed> {
     var end = start
     while end < saved.size and saved[end] <= below { end += 1 }
 
-    gap = gap_between(below, saved.get(end))
+    gap = Gap.between(below, saved.get(end) else 0)
     if start < end and gap.fit(Count(end - start)) is some(spacing) {
       for index in start..end {
         placed.push(Placed { index, label: spacing.at(index - start) })
@@ -156,7 +156,7 @@ fn arrive(edit earlier: List<u64>, arrivals: Count, edit later: [Placed]) {
   below = earlier.last() else 0
 
   // An earlier spread may have made room here.
-  gap = gap_between(below, later.first()?.label)
+  gap = Gap.between(below, later.first()?.label else 0)
   if gap.fit(arrivals) is some(spacing) {
     proof labels_rise(spacing, arrivals, gap.below, gap.top)
     add_labels(edit earlier, spacing, Int(arrivals))
@@ -203,8 +203,4 @@ fn add_labels(edit labels: List<u64>, spacing: Spacing, count: Size) {
   claim count == 0 or labels[labels.size - 1] == spacing.label(count - 1)
 
   for index in 0..count { labels.push(spacing.at(index)) }
-}
-
-fn gap_between(below: u64, above: u64?) -> Gap {
-  Gap { below, top: if above is some(label) { label - 1 } else { max_label } }
 }

@@ -45,6 +45,15 @@ pub proof fn labels_rise(spacing: Spacing, count: Int, below: Int, top: Int) {
 // At the front of the list `below` is 0, and at the back `top` is the highest label.
 pub data Gap { below: u64, top: u64 } where below <= top
 
+// Returns the gap between two neighbors' labels, where 0 stands for either end of the list. So a 0
+// above wraps around to the highest label.
+pub inline fn Gap.between(below: u64, above: u64) -> Gap {
+  proved require below < above or above == 0
+  claim result.below == below and result.top == if above == 0 { max_label } else { above - 1 }
+
+  Gap { below, top: above -% 1 }
+}
+
 // Where a placement was, beside the one that was made just before it.
 pub type Heading = elsewhere | forward | backward
 
