@@ -84,56 +84,34 @@ simd fn Ring.spread_around(
   }
 
   // The items between left and right have been counted.
-  var left = @position_of(run.first), right = @position_of(run.last).plus(1), count = arrivals
-  loop {
-    invariant 0 <= @rank_of(left) and count == @rank_of(right) - @rank_of(left)
+  var left = @position_of(run.first), right = @position_of(run.last).plus(1), counted = arrivals
+  (range, count) = widen(label, arrivals, wider => {
+    invariant @can_edit(left) and @can_edit(right)
+    invariant 0 <= @rank_of(left) <= start and start + arrivals <= @rank_of(right)
+    invariant counted == @rank_of(right) - @rank_of(left)
+    invariant @is_in_every_room(start, arrivals, label, @row_between(left, right))
 
-    spec row = Row { start: @rank_of(left), end: @rank_of(right) }
-
-    invariant @is_in_every_room(start, arrivals, label, row)
-
-    spec uncounted = @ranks.count - count
-
-    decreases uncounted
-
-    // Widening a range never lowers its count, so any that's too small for the count so far can be
-    // skipped.
-    range = sparse_range(label, count)
-    spec counted = Row { start: @rank_of(left), end: @rank_of(right) }
-    count += @pass_back(edit left, range.low)
-    count += @pass_forward(edit right, range.high())
-    spec wider = Row { start: @rank_of(left), end: @rank_of(right) }
+    spec row = @row_between(left, right)
+    prove wider == sparse_range(label, counted)
+    counted += @pass_back(edit left, wider.low)
+    counted += @pass_forward(edit right, wider.high())
+    spec wider_row = @row_between(left, right)
     prove every room: Room {
       if @has_room(start, arrivals, label, room) {
-        room.start <= wider.start and wider.end <= room.end
+        room.start <= wider_row.start and wider_row.end <= room.end
       }
     } by {
-      widening_stays_in_room(self, start, arrivals, previous, room, counted, wider)
+      widening_stays_in_room(self, start, arrivals, previous, room, row, wider_row)
     }
 
-    if range.is_sparse_for(count) {
-      proof outsiders_are_outside(
-        self,
-        start,
-        arrivals,
-        @rank_of(left),
-        count,
-        range.low,
-        range.high(),
-      )
-      @assign(left, count, range.spread(count), report)
-      proof relabeling_is_ordered(
-        settled,
-        self,
-        settled.rank_of(left),
-        count,
-        range.spread(count),
-        range.low,
-        range.high(),
-      )
-      return
-    }
-  }
+    counted
+  })
+
+  spec first = @rank_of(left)
+  proof outsiders_are_outside(self, start, arrivals, first, count, range.low, range.high())
+  spacing = range.spread(count)
+  @assign(left, count, spacing, report)
+  proof relabeling_is_ordered(settled, self, first, count, spacing, range.low, range.high())
 }
 
 // Moves the position back past the items whose labels are at least `low`, and counts them.

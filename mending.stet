@@ -7,7 +7,8 @@
 
 part proofs/mending
 
-import ./spacing { Count, Gap, Spacing, labels_rise, max_label, sparse_range }
+import ./spacing { Count, Gap, Spacing, labels_rise, max_label }
+import ./widening { widen }
 
 // A record that has a label, and its index in the row.
 data Placed { index: Size, label: u64 }
@@ -163,36 +164,29 @@ fn arrive(edit earlier: List<u64>, arrivals: Count, edit later: [Placed]) {
     return
   }
 
-  // The range is widened as in Ring.spread_around. It holds earlier[start..] and later[..end].
-  var start = earlier.size, end = 0, count = arrivals
-  loop {
+  // The range holds earlier[start..] and later[..end].
+  var start: Size = earlier.size, end: Size = 0
+  (range, count) = widen(below, arrivals, wider => {
     invariant 0 <= start <= earlier.size and 0 <= end <= later.size
-    invariant count == earlier.size - start + arrivals + end
-    decreases start + later.size - end
 
-    range = sparse_range(below, count)
-    while start > 0 and earlier[start - 1] >= range.low { start -= 1 }
-    while end < later.size and later[end].label <= range.high() { end += 1 }
-    count = Count(earlier.size - start + Int(arrivals) + end)
+    while start > 0 and earlier[start - 1] >= wider.low { start -= 1 }
+    while end < later.size and later[end].label <= wider.high() { end += 1 }
+    Count(earlier.size - start + Int(arrivals) + end)
+  })
 
-    if range.is_sparse_for(count) {
-      spacing = range.spread(count)
-      first_later = Int(count) - end
-      earlier.truncate(start)
-      proof labels_rise(spacing, count, range.low, range.high())
-      add_labels(edit earlier, spacing, first_later)
-      for index in 0..end {
-        invariant later.size == (old later).size and every k in 0..later.size {
-          later[k].index == (old later)[k].index
-            and later[k].label
-              == if k < index { spacing.label(first_later + k) } else { Int((old later)[k].label) }
-        }
-
-        later[index].label = spacing.at(first_later + index)
-      }
-
-      return
+  spacing = range.spread(count)
+  first_later = Int(count) - end
+  earlier.truncate(start)
+  proof labels_rise(spacing, count, range.low, range.high())
+  add_labels(edit earlier, spacing, first_later)
+  for index in 0..end {
+    invariant later.size == (old later).size and every k in 0..later.size {
+      later[k].index == (old later)[k].index
+        and later[k].label
+          == if k < index { spacing.label(first_later + k) } else { Int((old later)[k].label) }
     }
+
+    later[index].label = spacing.at(first_later + index)
   }
 }
 

@@ -63,6 +63,12 @@ spec fn Ring.keeps_labels_outside(self, was: Ring, start: Int, end: Int) -> Bool
 
 spec data Row { start: Int, end: Int }
 
+spec fn Ring.row_between(self, left: Position, right: Position) -> Row {
+  require @has_position(left), @has_position(right)
+
+  Row { start: @rank_of(left), end: @rank_of(right) }
+}
+
 // A range of labels, and the ranks start..end.
 spec data Room { range: Range, start: Int, end: Int }
 

@@ -15,6 +15,7 @@ import ./mending { are_rising, has_room_everywhere, is_holder, leave_room, mend 
 import ./spacing {
   Count, Gap, Heading, Range, Spacing, Streak, labels_rise, max_label, position_bits, sparse_range,
 }
+import ./widening { widen }
 
 // Of two items in one list, the one with the lower current label comes first. u64(label) is the
 // word itself, which sorts the same way. A saved one needs all 64 bits, unsigned.
