@@ -7,7 +7,7 @@
 
 pub module
 
-part labels, layout, ordering, promises, ranks, reopening, ring, wear
+part generations, labels, layout, ordering, promises, ranks, reopening, ring
 part proofs/layout, proofs/ordering, proofs/promises, proofs/ranks
 
 import ./block { Block, Fill, capacity }
@@ -78,16 +78,12 @@ const ends: u32 = 0
 // The label of a node that isn't in the order. It's below every item's.
 const no_label: u64 = 0
 
-// A slot that reaches this generation is never used again, since starting over would revive its old
-// items.
-const last_generation = u32.max_value()
-
 // How many items `next` and `previous` prefetch.
 const lookahead = 6
 
-// The generation is above that of every item that's been removed from this slot. A vacant slot is
-// in no block, and its `block` is the next vacant slot instead. That keeps a node to 16 bytes, so
-// that it never spans two cache lines.
+// What a slot holds. generations.stet explains the generation. A vacant slot is in no block, and
+// its `block` is the next vacant slot instead. That keeps a node to 16 bytes, so that it never
+// spans two cache lines.
 type Node { label: u64 = no_label, generation: u32 = 0, block: u32 = rim }
 
 // Two neighboring slots, which items are about to go between.
@@ -98,22 +94,13 @@ data Run { first: u32, last: u32 }
 
 pub type OrderedList {
   ring: Ring = Ring {},
-  vacant: u32 = ends,                // The first slot to use again.
-  last_slot: u32 = u32.max_value(),  // Only tests lower this, since a full list takes 100 GB.
-  first_generation: u32 = 0,         // A new node's, which no item from before a `clear` had.
-  top_generation: u32 = 0,           // No node's is higher. It saves `clear` from reading them.
+  pool: SlotPool = SlotPool {},
   pub readonly size: Size = 0,
   trend: Trend = Trend {},
-  vacancies: ProofOnly<List<u32>> = proof_only([]),  // The slots that `vacant` leads to.
 }
   // The blocks hold each item once, and the labels rise from the first item to the last.
   claim @ring.is_tidy() and @ring.is_ordered() and @size == @ring.ranks.count
-  claim vacancies_agree(@ring, @vacant, @vacancies)
-  claim @size + @vacancies.size < @ring.nodes.size <= @last_slot + 1
-  claim every node in @ring.nodes { node.label == no_label or node.generation < last_generation }
-  claim @ring.nodes[ends].generation == 0 and @first_generation < worn_generation
-  claim @first_generation <= @top_generation
-  claim every node in @ring.nodes { node.generation <= @top_generation }
+  claim @pool.slots_agree(@ring) and @pool.generations_agree(@ring)
   claim every pub method { @wear() <= (old self).wear() + 1 }
   // A removed item stays removed.
   claim every pub method {
@@ -174,9 +161,7 @@ pub fn OrderedList.has(self, item: Item) -> Bool {
   claim never panics
   claim terminates
 
-  @ring.nodes.get(item.slot) is some(node)
-    and node.generation == item.generation
-    and node.label != no_label
+  @ring.nodes.get(item.slot) is some(node) and node.holds(item)
 }
 
 // Returns the item's current label. It stays current until a change to it is reported.
@@ -375,11 +360,13 @@ pub simd fn OrderedList.insert(edit self, place: Place, report: fn(Relabeling)) 
 pub fn OrderedList.remove(edit self, item: Item) fails Refusal {
   spec was = old self
   spec index = was.index_of(item)
-  spec is_retired = item.generation == u32.max_value() - 1
 
   claim if index < 0 { fails :unknown_item and self == was } else { succeeds }
   claim if succeeds { @has_expired(item) and @size == was.size - 1 }
-  claim if succeeds { @slots_left() == was.slots_left() + Int(not is_retired) }
+  claim if succeeds {
+    @slots_left() == was.slots_left() + Int(not item.is_last_in_slot())
+  }
+
   claim if succeeds {
     every other: Item {
       @index_of(other) == rank_without(was.index_of(other), index, 1)
@@ -396,14 +383,8 @@ pub fn OrderedList.remove(edit self, item: Item) fails Refusal {
   @size -= 1
   spec unranked = @ring
 
-  generation = item.generation + 1
-  @ring.nodes[item.slot] = Node { block: @vacant, generation }
-  @top_generation = max(@top_generation, generation)
+  @pool.vacate(edit @ring.nodes, item)
   proof editing_nodes_is_sound(unranked, @ring)
-  if generation < last_generation {
-    @vacant = item.slot
-    @vacancies = proof_only(@vacancies + [item.slot])
-  }
 }
 
 // Removes every item, and gives their memory back. Slots and labels start over as in a new list,
@@ -415,21 +396,11 @@ pub fn OrderedList.clear(edit self) {
 
   claim succeeds
   claim @has_removed_all(was)
-  claim if was.wear() + 1 < 1 << 31 { @has_started_over(was) }
+  claim if was.wear() + 1 < wear_limit { @has_started_over(was) }
   claim never panics
   claim terminates
 
-  if @top_generation < worn_generation - 1 {
-    next = @top_generation + u32(@size > 0)
-    self = OrderedList {
-      ring: Ring { reports: @ring.reports },
-      last_slot: @last_slot,
-      first_generation: next,
-      top_generation: next,
-    }
-  } else {
-    @clear_worn()
-  }
+  if @pool.may_be_worn() { @clear_worn() } else { @clear_unworn() }
 }
 
 // Moves the items from first to last, including both, and keeps them in their order. It calls
@@ -539,22 +510,4 @@ inline fn OrderedList.position_at(self, place: Place) -> Position {
     :before(item) => @locate(item)
     :after(item) => @locate(item).plus(1)
   }
-}
-
-// Returns a slot that's neither vacant nor in the order.
-inline fn OrderedList.new_slot(edit self) -> u32 {
-  spec was = old self
-  claim if was.slots_left() == 0 { fails Refusal.full and self == was } else { succeeds }
-  claim if succeeds { @has_taken(was, result) }
-
-  if @vacant != ends {
-    @vacancies = proof_only(@vacancies[..@vacancies.size - 1])
-    return replace(edit @vacant, @ring.nodes[@vacant].block)
-  }
-
-  if @ring.nodes.size > @last_slot { fail Refusal.full }
-  slot = u32(@ring.nodes.size)
-  @ring.nodes.push(Node { generation: @first_generation })
-  @ring.ranks = proof_only(Ranks { by_slot: @ring.ranks.by_slot + [-1], count: @size })
-  slot
 }

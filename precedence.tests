@@ -1,7 +1,7 @@
 // Tests of the order that the calls keep, of their refusals, and of generated mixes of them all.
 //
 // The tests of one part of the list are beside it, in labels.tests, ring.tests, reopening.tests and
-// wear.tests. They can use the helpers at the top of this file.
+// generations.tests. They can use the helpers at the top of this file.
 import random
 import ./crowds { Crowd, crowded_list, step_in }
 import ./model { Checked, Spot, Step }
@@ -61,7 +61,8 @@ data State {
 }
 
 fn OrderedList.state(self) -> State {
-  OrderedList { ring, vacant, last_slot, first_generation, top_generation, size, trend, .. } = self
+  OrderedList { ring, pool, size, trend } = self
+  SlotPool { vacant, last_slot, first_generation, top_generation, .. } = pool
   Ring { nodes, blocks, vacant_block, leaving, .. } = ring
   State {
     nodes,

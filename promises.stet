@@ -28,35 +28,9 @@ pub spec fn OrderedList.is_at(self, item: Item?, index: Int) -> Bool {
   if item is some(found) { 0 <= index == @index_of(found) } else { not 0 <= index < @size }
 }
 
-// Whether the item's slot has moved on to a later generation, so that it's never in the list again.
-pub spec fn OrderedList.has_expired(self, item: Item) -> Bool {
-  item.generation < (@ring.nodes.get(item.slot)?.generation else @first_generation)
-}
-
-// Whether the list has no items, and those that it had are never in it again.
-pub spec fn OrderedList.has_removed_all(self, was: OrderedList) -> Bool {
-  @size == 0 and every item: Item {
-    @index_of(item) == -1
-      and if was.index_of(item) >= 0 or was.has_expired(item) { @has_expired(item) }
-  }
-}
-
-// How near the list may be to having a worn slot. This starts at 0, and a call adds at most 1.
-pub spec fn OrderedList.wear(self) -> Int { min(Int(@top_generation), (1 << 31) - 1) }
-
-// Whether the list is like a new one in all but its generations, and has all its slots again.
-pub spec fn OrderedList.has_started_over(self, was: OrderedList) -> Bool {
-  self == OrderedList {
-    ring: Ring { reports: was.ring.reports },
-    last_slot: was.last_slot,
-    first_generation: @first_generation,
-    top_generation: @top_generation,
-  }
-}
-
 // How many more items the list can take.
 pub spec fn OrderedList.slots_left(self) -> Int {
-  @last_slot + 1 - @ring.nodes.size + @vacancies.size
+  @pool.last_slot + 1 - @ring.nodes.size + @pool.vacancies.size
 }
 
 // Whether the two differ only in how the order is divided into blocks, which no call shows. Then
@@ -289,36 +263,6 @@ spec fn Ring.has_items_of(self, was: OrderedList) -> Bool {
       } else {
         @nodes[slot].label == no_label
       }
-    }
-}
-
-// Whether the only change is that this slot has been set aside for a new item.
-spec fn OrderedList.has_taken(self, was: OrderedList, slot: u32) -> Bool {
-  @ring.has_blocks_of(was.ring)
-    and @ring.reports == was.ring.reports
-    and @size == was.size
-    and @slots_left() == was.slots_left() - 1
-    and @size + @vacancies.size + 1 < @ring.nodes.size
-    and @ring.ranks.can_take([slot])
-    and @ring.nodes[slot].generation < last_generation
-    and (every k in 0..@vacancies.size { @vacancies[k] != slot })
-    and (@ring.nodes == was.ring.nodes and @ring.ranks == was.ring.ranks
-      or slot == was.ring.nodes.size
-        and @ring.nodes == was.ring.nodes + [Node { generation: was.first_generation }]
-        and @ring.ranks.by_slot == was.ring.ranks.by_slot + [-1])
-}
-
-// The vacant slots, from the last to be used again to the first, are each linked to the one before.
-spec fn vacancies_agree(ring: Ring, vacant: u32, vacancies: [u32]) -> Bool {
-  opaque
-
-  ring.nodes.size == ring.ranks.by_slot.size
-    and ring.ranks.can_take(vacancies)
-    and vacant == (vacancies.last() else ends)
-    and every k in 0..vacancies.size {
-      node = ring.nodes[vacancies[k]]
-      node.generation < last_generation
-        and node.block == if k == 0 { ends } else { vacancies[k - 1] }
     }
 }
 
