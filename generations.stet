@@ -35,32 +35,50 @@ fn Node.next_generation(self) -> u32 {
   if @label == no_label { @generation } else { @generation + 1 }
 }
 
-// Returns a slot that's neither vacant nor in the order.
-inline fn OrderedList.new_slot(edit self) -> u32 {
+// Puts a new item at this position, with no label yet, and returns its slot.
+inline fn Ring.add_item(edit self, at: Position) -> u32 {
   spec was = old self
+  spec index = was.rank_of(at)
+  proved require @is_tidy() and @is_ordered() and @slots_agree() and @generations_agree()
+  proved require @has_place(at) and @is_clear_of_removal(at.block)
   claim if was.slots_left() == 0 { fails Refusal.full and self == was } else { succeeds }
-  claim if succeeds { @has_taken(was, result) }
+  claim if succeeds {
+    @has_added(was, result, index) and @slots_agree() and @generations_agree()
+  }
+
+  slot = @new_slot()
+  spec before = self
+  proof editing_nodes_is_sound(was, before)
+  proof block_agrees(was, at.block)
+  @add_slot(at, slot)
+  proof insertion_keeps_ordering(before, self, index, slot)
+  slot
+}
+
+// Returns a slot that's neither vacant nor in the order.
+inline fn Ring.new_slot(edit self) -> u32 {
+  proved require @slots_agree()
 
   if @pool.vacant != ends {
     @pool.vacancies = proof_only(@pool.vacancies[..@pool.vacancies.size - 1])
-    return replace(edit @pool.vacant, @ring.nodes[@pool.vacant].block)
+    return replace(edit @pool.vacant, @nodes[@pool.vacant].block)
   }
 
-  if @ring.nodes.size > @pool.last_slot { fail Refusal.full }
-  slot = u32(@ring.nodes.size)
-  @ring.nodes.push(Node { generation: @pool.first_generation })
-  @ring.ranks = proof_only(Ranks { by_slot: @ring.ranks.by_slot + [-1], count: @size })
+  if @nodes.size > @pool.last_slot { fail Refusal.full }
+  slot = u32(@nodes.size)
+  @nodes.push(Node { generation: @pool.first_generation })
+  @ranks = proof_only(Ranks { ..@ranks, by_slot: @ranks.by_slot + [-1] })
   slot
 }
 
 // Takes back the slot of an item that has been taken out of the order.
-inline fn SlotPool.vacate(edit self, edit nodes: [Node], item: Item) {
+inline fn Ring.vacate(edit self, item: Item) {
   generation = item.generation + 1
-  nodes[item.slot] = Node { block: @vacant, generation }
-  @top_generation = max(@top_generation, generation)
+  @nodes[item.slot] = Node { block: @pool.vacant, generation }
+  @pool.top_generation = max(@pool.top_generation, generation)
   if generation < last_generation {
-    @vacant = item.slot
-    @vacancies = proof_only(@vacancies + [item.slot])
+    @pool.vacant = item.slot
+    @pool.vacancies = proof_only(@pool.vacancies + [item.slot])
   }
 }
 
@@ -70,13 +88,12 @@ fn SlotPool.may_be_worn(self) -> Bool { @top_generation >= worn_generation - 1 }
 
 // Empties the list, and forgets every node.
 inline fn OrderedList.clear_unworn(edit self) {
-  proved require not @pool.may_be_worn()
+  proved require not @ring.pool.may_be_worn()
 
-  next = @pool.top_generation + u32(@size > 0)
-  self = OrderedList {
-    ring: Ring { reports: @ring.reports },
-    pool: SlotPool { last_slot: @pool.last_slot, first_generation: next, top_generation: next },
-  }
+  next = @ring.pool.top_generation + u32(@size > 0)
+  last_slot = @ring.pool.last_slot
+  pool = SlotPool { last_slot, first_generation: next, top_generation: next }
+  self = OrderedList { ring: Ring { pool, reports: @ring.reports } }
 }
 
 // Empties the list, and keeps the nodes up to the highest worn one.
@@ -84,9 +101,9 @@ fn OrderedList.clear_worn(edit self) {
   claim @has_removed_all(old self)
 
   last_kept = @ring.nodes.find_last_where(node => node.next_generation() >= worn_generation) else 0
-  var first_generation = @pool.first_generation
+  var first_generation = @ring.pool.first_generation
   for slot in last_kept + 1..@ring.nodes.size {
-    invariant @pool.first_generation <= first_generation < worn_generation
+    invariant @ring.pool.first_generation <= first_generation < worn_generation
     invariant every k in last_kept + 1..slot {
       @ring.nodes[k].next_generation() <= first_generation
     }
@@ -100,27 +117,25 @@ fn OrderedList.clear_worn(edit self) {
   // This only has to be a limit. The exact one can't go down, so it would send every later `clear`
   // here anyway. The highest does the same, and needs no working out.
   top_generation = last_generation
-  self = OrderedList {
-    ring: Ring { nodes, ranks, reports: @ring.reports },
-    pool: SlotPool { last_slot: @pool.last_slot, first_generation, top_generation },
-  }
-
+  pool = SlotPool { last_slot: @ring.pool.last_slot, first_generation, top_generation }
+  self = OrderedList { ring: Ring { nodes, pool, ranks, reports: @ring.reports } }
   spec emptied = @ring
 
   // The lowest is used first, as in a new list.
   for slot in reverse 1..last_kept + 1 {
-    invariant @ring == Ring { ..emptied, nodes: @ring.nodes } and @ring.nodes.size == last_kept + 1
+    invariant @ring == Ring { ..emptied, nodes: @ring.nodes, pool: @ring.pool }
+    invariant @ring.nodes.size == last_kept + 1
     invariant every k in 0..@ring.nodes.size {
       @ring.nodes[k].label == no_label and @ring.nodes[k].generation == emptied.nodes[k].generation
     }
 
-    invariant vacancies_agree(@ring, @pool.vacant, @pool.vacancies)
-    invariant @pool.vacancies.size <= last_kept + 1 - slot
-    invariant every vacancy in @pool.vacancies { vacancy >= slot }
+    invariant vacancies_agree(@ring, @ring.pool.vacant, @ring.pool.vacancies)
+    invariant @ring.pool.vacancies.size <= last_kept + 1 - slot
+    invariant every vacancy in @ring.pool.vacancies { vacancy >= slot }
 
     if @ring.nodes[slot].generation < last_generation {
-      @ring.nodes[slot].block = replace(edit @pool.vacant, u32(slot))
-      @pool.vacancies = proof_only(@pool.vacancies + [u32(slot)])
+      @ring.nodes[slot].block = replace(edit @ring.pool.vacant, u32(slot))
+      @ring.pool.vacancies = proof_only(@ring.pool.vacancies + [u32(slot)])
     }
   }
 }
@@ -138,7 +153,7 @@ spec fn Item.is_last_in_slot(self) -> Bool { @generation + 1 == items_per_slot }
 
 // Whether the item's slot has moved on to a later generation, so that it's never in the list again.
 pub spec fn OrderedList.has_expired(self, item: Item) -> Bool {
-  item.generation < (@ring.nodes.get(item.slot)?.generation else @pool.first_generation)
+  item.generation < (@ring.nodes.get(item.slot)?.generation else @ring.pool.first_generation)
 }
 
 // Whether the list has no items, and those that it had are never in it again.
@@ -150,36 +165,31 @@ pub spec fn OrderedList.has_removed_all(self, was: OrderedList) -> Bool {
 }
 
 // How near the list may be to having a worn slot. This starts at 0, and a call adds at most 1.
-pub spec fn OrderedList.wear(self) -> Int { min(Int(@pool.top_generation), wear_limit - 1) }
+pub spec fn OrderedList.wear(self) -> Int { min(Int(@ring.pool.top_generation), wear_limit - 1) }
 
 // Whether the list is like a new one in all but its generations, and has all its slots again.
 pub spec fn OrderedList.has_started_over(self, was: OrderedList) -> Bool {
-  self == OrderedList {
-    ring: Ring { reports: was.ring.reports },
-    pool: SlotPool {
-      last_slot: was.pool.last_slot,
-      first_generation: @pool.first_generation,
-      top_generation: @pool.top_generation,
-    },
-  }
+  SlotPool { first_generation, top_generation, .. } = @ring.pool
+  pool = SlotPool { last_slot: was.ring.pool.last_slot, first_generation, top_generation }
+  self == OrderedList { ring: Ring { pool, reports: was.ring.reports } }
 }
 
 // The rules that the proofs of those claims rest on.
 
 // Whether no item is in a retired slot, no new node would be worn, and no node is past the top.
-spec fn SlotPool.generations_agree(self, ring: Ring) -> Bool {
-  (every node in ring.nodes { node.label == no_label or node.generation < last_generation })
-    and ring.nodes.size > 0
-    and ring.nodes[ends].generation == 0
-    and @first_generation < worn_generation
-    and @first_generation <= @top_generation
-    and every node in ring.nodes { node.generation <= @top_generation }
+spec fn Ring.generations_agree(self) -> Bool {
+  (every node in @nodes { node.label == no_label or node.generation < last_generation })
+    and @nodes.size > 0
+    and @nodes[ends].generation == 0
+    and @pool.first_generation < worn_generation
+    and @pool.first_generation <= @pool.top_generation
+    and every node in @nodes { node.generation <= @pool.top_generation }
 }
 
 // Whether the vacant slots are linked, and there's a node for each of them and for each item.
-spec fn SlotPool.slots_agree(self, ring: Ring) -> Bool {
-  vacancies_agree(ring, @vacant, @vacancies)
-    and ring.ranks.count + @vacancies.size < ring.nodes.size <= @last_slot + 1
+spec fn Ring.slots_agree(self) -> Bool {
+  vacancies_agree(self, @pool.vacant, @pool.vacancies)
+    and @ranks.count + @pool.vacancies.size < @nodes.size <= @pool.last_slot + 1
 }
 
 // The vacant slots, from the last to be used again to the first, are each linked to the one before.
@@ -196,18 +206,27 @@ spec fn vacancies_agree(ring: Ring, vacant: u32, vacancies: [u32]) -> Bool {
     }
 }
 
-// Whether the only change is that this slot has been set aside for a new item.
-spec fn OrderedList.has_taken(self, was: OrderedList, slot: u32) -> Bool {
-  @ring.has_blocks_of(was.ring)
-    and @ring.reports == was.ring.reports
-    and @size == was.size
+spec fn Ring.slots_left(self) -> Int { @pool.last_slot + 1 - @nodes.size + @pool.vacancies.size }
+
+// Whether the only change is that this slot has been put at the index, with no label. It has kept
+// its generation, or has `first_generation` if it's new.
+spec fn Ring.has_added(self, was: Ring, slot: u32, index: Int) -> Bool {
+  @is_tidy()
+    and @is_ordered_except(index, 1)
+    and @reports == was.reports
+    and @pool == SlotPool { ..was.pool, vacant: @pool.vacant, vacancies: @pool.vacancies }
     and @slots_left() == was.slots_left() - 1
-    and @size + @pool.vacancies.size + 1 < @ring.nodes.size
-    and @ring.ranks.can_take([slot])
-    and @ring.nodes[slot].generation < last_generation
-    and (every k in 0..@pool.vacancies.size { @pool.vacancies[k] != slot })
-    and (@ring.nodes == was.ring.nodes and @ring.ranks == was.ring.ranks
-      or slot == was.ring.nodes.size
-        and @ring.nodes == was.ring.nodes + [Node { generation: was.pool.first_generation }]
-        and @ring.ranks.by_slot == was.ring.ranks.by_slot + [-1])
+    and @ranks.count == was.ranks.count + 1
+    and slot <= was.nodes.size == was.ranks.by_slot.size
+    and @nodes.size == max(was.nodes.size, slot + 1)
+    and was.rank(slot) == -1
+    and @rank(slot) == index
+    and @nodes[slot].label == no_label
+    and (slot < was.nodes.size or @nodes[slot].generation == @pool.first_generation)
+    and every other in 0..was.nodes.size {
+      @nodes[other].label == was.nodes[other].label
+        and @nodes[other].generation == was.nodes[other].generation
+        and (other == slot
+          or @ranks.by_slot[other] == rank_with(was.ranks.by_slot[other], index, 1))
+    }
 }

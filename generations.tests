@@ -9,7 +9,7 @@ import ./twins { Twins, plain }
 // Ages a slot, as billions of removals would.
 fn OrderedList.set_generation(edit self, slot: u32, generation: u32) {
   @ring.nodes[slot].generation = generation
-  @pool.top_generation = max(@pool.top_generation, generation)
+  @ring.pool.top_generation = max(@ring.pool.top_generation, generation)
 }
 
 fn OrderedList.expect_empty(self) {
@@ -90,7 +90,7 @@ test "a slot is retired before its generation can start over" {
 
 test "a full list refuses an insertion, changes nothing, and takes one again after a removal" {
   var list = list_with([10, 11, 12])
-  list.pool.last_slot = 3
+  list.ring.pool.last_slot = 3
   [a, b, c] = list.items().list() else panic("there are three")
   place = each(Place.first, :last, :before(c), :after(a))
 
@@ -108,7 +108,7 @@ test "a full list refuses an insertion, changes nothing, and takes one again aft
 
 test "a retired slot doesn't make room in a full list" {
   var list = list_with([10, 20])
-  list.pool.last_slot = 2
+  list.ring.pool.last_slot = 2
   list.set_generation(1, last_generation - 1)
   list.remove(list.at(0))
   expect list.insert(:last, no_report) fails :full
@@ -117,7 +117,7 @@ test "a retired slot doesn't make room in a full list" {
 
 test "a list with few slots agrees with the plain version" (crowd: Crowd, steps: List<Step>) {
   var list = crowded_list(crowd, 0b1111_1111_0000)
-  list.pool.last_slot = 5
+  list.ring.pool.last_slot = 5
   var checked = Checked.new(list, slots: 5)
   for step in steps { checked.take_step(step) }
 }
@@ -224,7 +224,7 @@ test "emptying a list keeps only the slots up to the highest worn one" {
   list.expect_empty()
   expect list.ring.nodes.size == 4
     and list.ring.blocks.size == 1
-    and list.pool.first_generation == 8
+    and list.ring.pool.first_generation == 8
 
   var fresh = OrderedList.new()
   expect list.zigzag() == fresh.zigzag()
@@ -251,7 +251,7 @@ test "emptying a list retires a slot that has had its last item, and no other" {
 test "a list that's been emptied two billion times still starts over" {
   generation = worn_generation - 3
   pool = SlotPool { first_generation: generation, top_generation: generation }
-  var list = OrderedList { pool }
+  var list = OrderedList { ring: Ring { pool } }
   var gone = List<Item>()
   for size in 1..8 {
     items = list.add_items(size)
@@ -260,13 +260,13 @@ test "a list that's been emptied two billion times still starts over" {
     gone.extend(items)
     list.clear()
     list.expect_empty()
-    expect list.pool.first_generation < worn_generation
+    expect list.ring.pool.first_generation < worn_generation
   }
 }
 
 test "a full list has all its slots again once it's emptied, and no more" (steps: List<Step>) {
   var list = list_with([10, 20, 30])
-  list.pool.last_slot = 3
+  list.ring.pool.last_slot = 3
   list.set_generation(2, each(0, worn_generation))
   var checked = Checked.new(list, slots: 3)
   checked.clear()

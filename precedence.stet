@@ -92,15 +92,10 @@ data Neighbors { previous: u32, next: u32 }
 // The slots at the ends of a row of items.
 data Run { first: u32, last: u32 }
 
-pub type OrderedList {
-  ring: Ring = Ring {},
-  pool: SlotPool = SlotPool {},
-  pub readonly size: Size = 0,
-  trend: Trend = Trend {},
-}
+pub type OrderedList { ring: Ring = Ring {}, pub readonly size: Size = 0, trend: Trend = Trend {} }
   // The blocks hold each item once, and the labels rise from the first item to the last.
   claim @ring.is_tidy() and @ring.is_ordered() and @size == @ring.ranks.count
-  claim @pool.slots_agree(@ring) and @pool.generations_agree(@ring)
+  claim @ring.slots_agree() and @ring.generations_agree()
   claim every pub method { @wear() <= (old self).wear() + 1 }
   // A removed item stays removed.
   claim every pub method {
@@ -344,11 +339,8 @@ pub simd fn OrderedList.insert(edit self, place: Place, report: fn(Relabeling)) 
   }
 
   neighbors = @ring.neighbors_at(at)
-  slot = @new_slot()
-  spec before = self
+  slot = @ring.add_item(at)
   @size += 1
-  @ring.add_slot(at, slot)
-  proof insertion_keeps_ordering(before.ring, @ring, index, slot)
   spec placed = @ring
 
   @ring.label_run(:inserted, Run { first: slot, last: slot }, 1, neighbors, edit @trend, report)
@@ -382,8 +374,9 @@ pub fn OrderedList.remove(edit self, item: Item) fails Refusal {
   @ring.start_removal(item.slot)
   @size -= 1
   spec unranked = @ring
+  prove unranked.generations_agree()
 
-  @pool.vacate(edit @ring.nodes, item)
+  @ring.vacate(item)
   proof editing_nodes_is_sound(unranked, @ring)
 }
 
@@ -400,7 +393,7 @@ pub fn OrderedList.clear(edit self) {
   claim never panics
   claim terminates
 
-  if @pool.may_be_worn() { @clear_worn() } else { @clear_unworn() }
+  if @ring.pool.may_be_worn() { @clear_worn() } else { @clear_unworn() }
 }
 
 // Moves the items from first to last, including both, and keeps them in their order. It calls

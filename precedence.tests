@@ -61,9 +61,9 @@ data State {
 }
 
 fn OrderedList.state(self) -> State {
-  OrderedList { ring, pool, size, trend } = self
+  OrderedList { ring, size, trend } = self
+  Ring { nodes, blocks, vacant_block, leaving, pool, .. } = ring
   SlotPool { vacant, last_slot, first_generation, top_generation, .. } = pool
-  Ring { nodes, blocks, vacant_block, leaving, .. } = ring
   State {
     nodes,
     blocks,

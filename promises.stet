@@ -29,14 +29,14 @@ pub spec fn OrderedList.is_at(self, item: Item?, index: Int) -> Bool {
 }
 
 // How many more items the list can take.
-pub spec fn OrderedList.slots_left(self) -> Int {
-  @pool.last_slot + 1 - @ring.nodes.size + @pool.vacancies.size
-}
+pub spec fn OrderedList.slots_left(self) -> Int { @ring.slots_left() }
 
 // Whether the two differ only in how the order is divided into blocks, which no call shows. Then
 // nothing has been reported either.
 pub spec fn OrderedList.is_unchanged(self, was: OrderedList) -> Bool {
-  @ring.keeps_order(was.ring) and self == OrderedList { ..was, ring: @ring }
+  @ring.keeps_order(was.ring)
+    and @ring.pool == was.ring.pool
+    and self == OrderedList { ..was, ring: @ring }
 }
 
 // The reason that a run can't be moved to the place, if there is one.

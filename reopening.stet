@@ -70,11 +70,8 @@ fn OrderedList.append(edit self, label: u64) -> Item {
   }
 
   at = @ring.back()
-  slot = @new_slot()
-  spec before = self
+  slot = @ring.add_item(at)
   @size += 1
-  @ring.add_slot(at, slot)
-  proof insertion_keeps_ordering(before.ring, @ring, was.size, slot)
   proof ranks_differ(@ring)
   spec placed = @ring
   @ring.nodes[slot].label = label

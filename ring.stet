@@ -35,6 +35,7 @@ type Ring {
   blocks: List<Block> = [Block {}],
   vacant_block: u32 = rim,  // The first block to use again. Each one's `next` leads to another.
   leaving: Leaving = Leaving {},
+  pool: SlotPool = SlotPool {},
 
   // What all that stands for. layout.stet has the rules that tie these to the fields above.
   ranks: ProofOnly<Ranks> = proof_only(Ranks {}),
