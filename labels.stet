@@ -44,7 +44,7 @@ inline fn Ring.label_run(
 
   proof neighbors_leave_gap(self, start, count, neighbors)
   trend.note(run, neighbors)
-  gap = Gap.between(@nodes[neighbors.previous].label, @nodes[neighbors.next].label)
+  gap = @gap_at(neighbors)
   if gap.fit(count, trend.streak) is some(spacing) {
     match arrival {
       // `assign` would do the same, but has to search the item's block first.
@@ -57,6 +57,12 @@ inline fn Ring.label_run(
   } else {
     @spread_around(run, count, neighbors.previous, report)
   }
+}
+
+inline fn Ring.gap_at(self, neighbors: Neighbors) -> Gap {
+  below = @nodes[neighbors.previous].label
+  if neighbors.next == ends { return Gap.between(below, no_label) }  // This saves reading its node.
+  Gap.between(below, @nodes[neighbors.next].label)
 }
 
 // Finds the smallest aligned range that holds the label just before the run, and is sparse enough
