@@ -222,6 +222,7 @@ spec fn Ring.has_added(self, was: Ring, slot: u32, index: Int) -> Bool {
     and was.rank(slot) == -1
     and @rank(slot) == index
     and @nodes[slot].label == no_label
+    and @nodes[slot].generation < last_generation
     and (slot < was.nodes.size or @nodes[slot].generation == @pool.first_generation)
     and every other in 0..was.nodes.size {
       @nodes[other].label == was.nodes[other].label
