@@ -43,7 +43,7 @@ pub spec fn Block.is_narrowed(self, was: Block, index: Int, count: Int) -> Bool 
     and (every k in index..@size { @slots[k] == was.slots[k + count] })
 }
 
-pub fn Block.has_room_for(self, count: Fill) -> Bool { @size + count <= capacity }
+pub fn Block.has_capacity_for(self, count: Fill) -> Bool { @size + count <= capacity }
 
 // Returns the index of a slot, which must be in the block. It takes the first match, since a
 // leftover may be the same.

@@ -29,7 +29,7 @@ test "several slots are inserted and removed anywhere in a block of any size" {
       for count in 0..=capacity - size {
         (slots, added) = (numbers(size, 1), numbers(count, 100))
         var block = block_of(slots)
-        expect block.has_room_for(count)
+        expect block.has_capacity_for(count)
         block.insert_all(index, added)
         expect block.holds(slots[..index] + added + slots[index..])
         block.remove_range(index, index + count)
@@ -47,5 +47,5 @@ test "a leftover isn't taken for the slot itself" {
 
 test "a block has room up to its capacity" {
   block = block_of(numbers(capacity - 2, 1))
-  expect block.has_room_for(2) and not block.has_room_for(3)
+  expect block.has_capacity_for(2) and not block.has_capacity_for(3)
 }

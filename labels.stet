@@ -80,13 +80,15 @@ simd fn Ring.spread_around(
   proved require start >= 0 and @rank(run.last) == start + arrivals - 1
   proved require @is_ordered_except(start, arrivals)
   claim @is_relabeling_of(was) and @is_ordered() and @has_reported(was)
-  claim @has_stayed_in_every_room(was, start, arrivals, was.nodes[previous].label)
+  claim @has_stayed_in_every_window(was, start, arrivals, was.nodes[previous].label)
 
   @finish_removal()
   spec settled = self
   label = @nodes[previous].label
-  prove every room: Room {
-    if was.has_room(start, arrivals, label, room) { @has_room(start, arrivals, label, room) }
+  prove every window: Window {
+    if was.has_sparse_window(start, arrivals, label, window) {
+      @has_sparse_window(start, arrivals, label, window)
+    }
   }
 
   // The items between left and right have been counted.
@@ -95,19 +97,19 @@ simd fn Ring.spread_around(
     invariant @can_edit(left) and @can_edit(right)
     invariant 0 <= @rank_of(left) <= start and start + arrivals <= @rank_of(right)
     invariant counted == @rank_of(right) - @rank_of(left)
-    invariant @is_in_every_room(start, arrivals, label, @row_between(left, right))
+    invariant @is_in_every_window(start, arrivals, label, @row_between(left, right))
 
     spec row = @row_between(left, right)
     prove wider == sparse_range(label, counted)
     counted += @pass_back(edit left, wider.low)
     counted += @pass_forward(edit right, wider.high())
     spec wider_row = @row_between(left, right)
-    prove every room: Room {
-      if @has_room(start, arrivals, label, room) {
-        room.start <= wider_row.start and wider_row.end <= room.end
+    prove every window: Window {
+      if @has_sparse_window(start, arrivals, label, window) {
+        window.start <= wider_row.start and wider_row.end <= window.end
       }
     } by {
-      widening_stays_in_room(self, start, arrivals, previous, room, row, wider_row)
+      widening_stays_in_window(self, start, arrivals, previous, window, row, wider_row)
     }
 
     counted

@@ -290,7 +290,7 @@ spec fn Ring.can_merge(self, block: u32) -> Bool {
   @is_filled_except(block) and @leaving.block == rim and @chain.is_in_ring(block) and block != rim
 }
 
-spec fn Ring.can_make_room(self, at: Position, count: Int) -> Bool {
+spec fn Ring.can_reserve(self, at: Position, count: Int) -> Bool {
   @is_tidy()
     and @has_place(at)
     and @is_clear_of_removal(at.block)
@@ -298,8 +298,8 @@ spec fn Ring.can_make_room(self, at: Position, count: Int) -> Bool {
     and @ranks.count < 1 << 32
 }
 
-// Whether `to` is the place that was at `from`, and has room for count slots.
-spec fn Ring.has_made_room(self, was: Ring, from: Position, count: Int, to: Position) -> Bool {
+// Whether `to` is the place that was at `from`, and has the capacity for count more slots.
+spec fn Ring.has_reserved(self, was: Ring, from: Position, count: Int, to: Position) -> Bool {
   was.has_position(from)
     and @is_filled_except(to.block)
     and @keeps_order(was)

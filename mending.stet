@@ -26,7 +26,7 @@ pub spec fn is_holder(saved: [u64], index: Int) -> Bool {
 }
 
 // Whether each holder has a free label for every newcomer before the next holder, or the end.
-pub spec fn has_room_everywhere(saved: [u64]) -> Bool {
+pub spec fn has_free_labels_everywhere(saved: [u64]) -> Bool {
   every a in 0..saved.size {
     if is_holder(saved, a) {
       max_label - saved[a] >= saved.size - 1 - a and every b in a..saved.size {
@@ -37,7 +37,7 @@ pub spec fn has_room_everywhere(saved: [u64]) -> Bool {
 }
 
 // Whether there's room around and between the labels, as OrderedList.has_room_to_grow says.
-pub spec fn leave_room(labels: [u64]) -> Bool {
+pub spec fn leave_room_to_grow(labels: [u64]) -> Bool {
   least_step = if labels.size <= 1 << 30 { 1 << 32 } else { 1 << 30 }
   every b in 0..labels.size {
     1 << 63 <= labels[b] < 3 << 62 and (b == 0 or labels[b] - labels[b - 1] >= least_step)
@@ -45,7 +45,7 @@ pub spec fn leave_room(labels: [u64]) -> Bool {
 }
 
 // Whether the indexes and the labels both rise, within a row of this size.
-spec fn are_in_order(placed: [Placed], size: Int) -> Bool {
+spec fn placements_rise(placed: [Placed], size: Int) -> Bool {
   every b in 0..placed.size {
     placed[b].label > 0 and placed[b].index < size and every a in 0..b {
       placed[a].index < placed[b].index and placed[a].label < placed[b].label
@@ -71,31 +71,31 @@ spec fn keeps_holders(placed: [Placed], saved: [u64], size: Int) -> Bool {
 pub fn mend(saved: [u64]) -> List<u64> {
   proved require saved.size < 1 << 32 and every label in saved { label == 0 or saved[0] > 0 }
   claim result.size == saved.size and are_rising(result)
-  claim if has_room_everywhere(saved) {
+  claim if has_free_labels_everywhere(saved) {
     every k in 0..saved.size {
       if is_holder(saved, k) { result[k] == saved[k] }
     }
   }
 
-  claim if saved.first() == 0 { leave_room(result) }
+  claim if saved.first() == 0 { leave_room_to_grow(result) }
 
   // The 0s are at the end, so if one is first, no record has a label.
   if saved.first() == 0 {
-    spacing = Spacing.for_new_list(Count(saved.size))
+    spacing = Spacing.for_import(Count(saved.size))
     return List.filled_by(saved.size, index => spacing.at(index))
   }
 
-  // Places that have room are filled first, since a spread nearby could take that room away.
+  // Places that have enough free labels are filled first, since a spread nearby could take those.
   var placed = place_where_free(saved), labels = List<u64>()
   spec free = placed
   for at in 0..placed.size {
     invariant are_rising(labels) and labels_follow(labels, placed[at..])
     invariant labels.size == if at == 0 { 0 } else { free[at - 1].index + 1 }
-    invariant if has_room_everywhere(saved) {
+    invariant if has_free_labels_everywhere(saved) {
       placed == free and labels.size == at and every k in 0..at { labels[k] == free[k].label }
     }
 
-    proof indexes_leave_room(free, saved.size, at)
+    proof later_indexes_fit(free, saved.size, at)
     waiting = placed[at].index - labels.size
     if waiting > 0 { arrive(edit labels, Count(waiting), edit placed[at..]) }
     labels.push(placed[at].label)
@@ -111,13 +111,13 @@ pub fn mend(saved: [u64]) -> List<u64> {
 // Returns the holders, and the newcomers at each place that has a free label for all of its own.
 fn place_where_free(saved: [u64]) -> List<Placed> {
   proved require saved.size < 1 << 32 and every label in saved { label == 0 or saved[0] > 0 }
-  claim are_in_order(result, saved.size)
-  claim if has_room_everywhere(saved) { keeps_holders(result, saved, saved.size) }
+  claim placements_rise(result, saved.size)
+  claim if has_free_labels_everywhere(saved) { keeps_holders(result, saved, saved.size) }
 
   var placed = List<Placed>(), start = 0, below: u64 = 0
   loop {
     // The records before `start` have been seen, and the last of them holds the label `below`.
-    invariant 0 <= start <= saved.size and are_in_order(placed, start)
+    invariant 0 <= start <= saved.size and placements_rise(placed, start)
     invariant every k in 0..placed.size { placed[k].label <= below }
     invariant if start == 0 {
       below == 0
@@ -125,7 +125,7 @@ fn place_where_free(saved: [u64]) -> List<Placed> {
       is_holder(saved, start - 1) and below == saved[start - 1]
     }
 
-    invariant if has_room_everywhere(saved) { keeps_holders(placed, saved, start) }
+    invariant if has_free_labels_everywhere(saved) { keeps_holders(placed, saved, start) }
     decreases saved.size - start
 
     var end = start
@@ -156,7 +156,7 @@ fn arrive(edit earlier: List<u64>, arrivals: Count, edit later: [Placed]) {
 
   below = earlier.last() else 0
 
-  // An earlier spread may have made room here.
+  // An earlier spread may have freed enough labels here.
   gap = Gap.between(below, later.first()?.label else 0)
   if gap.fit(arrivals) is some(spacing) {
     proof labels_rise(spacing, arrivals, gap.below, gap.top)

@@ -70,40 +70,50 @@ spec fn Ring.row_between(self, left: Position, right: Position) -> Row {
 }
 
 // A range of labels, and the ranks start..end.
-spec data Room { range: Range, start: Int, end: Int }
+spec data Window { range: Range, start: Int, end: Int }
 
 // Whether the range is aligned, and is sparse enough for all those ranks, which include the `count`
 // that are arriving at `start`.
-spec fn Room.can_take(self, start: Int, count: Int) -> Bool {
+spec fn Window.can_take(self, start: Int, count: Int) -> Bool {
   @range.is_aligned()
     and @start <= start
     and start + count <= @end
     and (@end - @start) * (@end - @start) <= @range.mask
 }
 
-// Whether the room's range has the label, and has no slot whose rank isn't one of the room's.
-spec fn Ring.has_room(self, start: Int, count: Int, label: u64, room: Room) -> Bool {
+// Whether the window's range has the label, and has no slot whose rank isn't one of the window's.
+spec fn Ring.has_sparse_window(self, start: Int, count: Int, label: u64, window: Window) -> Bool {
   opaque
 
-  room.can_take(start, count)
-    and room.range.has(label)
+  window.can_take(start, count)
+    and window.range.has(label)
     and @ranks.by_slot.size == @nodes.size
     and every slot in 0..@nodes.size {
       rank = @ranks.by_slot[slot]
-      rank < 0 or room.start <= rank < room.end or not room.range.has(@nodes[slot].label)
+      rank < 0 or window.start <= rank < window.end or not window.range.has(@nodes[slot].label)
     }
 }
 
-// Whether the row's ranks are among those of every room around the label.
-spec fn Ring.is_in_every_room(self, start: Int, count: Int, label: u64, row: Row) -> Bool {
-  every room: Room {
-    if @has_room(start, count, label, room) { room.start <= row.start and row.end <= room.end }
+// Whether the row's ranks are among those of every window around the label.
+spec fn Ring.is_in_every_window(self, start: Int, count: Int, label: u64, row: Row) -> Bool {
+  every window: Window {
+    if @has_sparse_window(start, count, label, window) {
+      window.start <= row.start and row.end <= window.end
+    }
   }
 }
 
-spec fn Ring.has_stayed_in_every_room(self, was: Ring, start: Int, count: Int, label: u64) -> Bool {
-  every room: Room {
-    if was.has_room(start, count, label, room) { @keeps_labels_outside(was, room.start, room.end) }
+spec fn Ring.has_stayed_in_every_window(
+  self,
+  was: Ring,
+  start: Int,
+  count: Int,
+  label: u64,
+) -> Bool {
+  every window: Window {
+    if was.has_sparse_window(start, count, label, window) {
+      @keeps_labels_outside(was, window.start, window.end)
+    }
   }
 }
 
@@ -164,6 +174,6 @@ spec fn Ring.has_labeled(self, was: Ring, start: Int, count: Int, neighbors: Nei
     and if top - below >= count {
       @keeps_labels_outside(was, start, start + count)
     } else {
-      @has_stayed_in_every_room(was, start, count, below)
+      @has_stayed_in_every_window(was, start, count, below)
     }
 }

@@ -11,7 +11,7 @@ part generations, labels, layout, ordering, promises, ranks, reopening, ring
 part proofs/layout, proofs/ordering, proofs/promises, proofs/ranks
 
 import ./block { Block, Fill, capacity }
-import ./mending { are_rising, has_room_everywhere, is_holder, leave_room, mend }
+import ./mending { are_rising, has_free_labels_everywhere, is_holder, leave_room_to_grow, mend }
 import ./spacing {
   Count, Gap, Heading, Range, Spacing, Streak, labels_rise, max_label, position_bits, sparse_range,
 }
@@ -124,8 +124,8 @@ pub fn OrderedList.reopen(saved: [Label], report: fn(Size, Relabeling)) -> (Orde
   claim if succeeds { result.0.has_reported_records(saved, result.1) }
   claim if succeeds { result.0.wear() == 0 }
 
-  // Holders keep their labels if every place has room, which it does for a list's own labels.
-  claim if succeeds and result.0.had_room_for_records(saved, result.1) {
+  // Holders keep their labels if every place has enough free ones. A list's own labels need none.
+  claim if succeeds and result.0.had_free_labels_for_records(saved, result.1) {
     every record in 0..saved.size {
       if holds_label(saved, record) { result.0.word_of(result.1[record]) == u64(saved[record]) }
     }

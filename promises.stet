@@ -92,14 +92,20 @@ pub spec fn OrderedList.has_used_free_labels(
   }
 }
 
-// Whether the room could take the `count` items that have arrived at `start`. Its range has to hold
-// the label just before them, or 0 at the front, and its indexes have to cover every item that had
-// a label in that range.
-spec fn OrderedList.had_room(self, was: OrderedList, start: Int, count: Int, room: Room) -> Bool {
-  room.can_take(start, count) and (start > 0 or room.range.low == 0) and every item: Item {
+// Whether the window could take the `count` items that have arrived at `start`. Its range has to
+// hold the label just before them, or 0 at the front, and its indexes have to cover every item that
+// had a label in that range.
+spec fn OrderedList.had_sparse_window(
+  self,
+  was: OrderedList,
+  start: Int,
+  count: Int,
+  window: Window,
+) -> Bool {
+  window.can_take(start, count) and (start > 0 or window.range.low == 0) and every item: Item {
     index = @index_of(item)
-    is_in_range = room.range.has(was.word_of(item))
-    index < 0 or if is_in_range { room.start <= index < room.end } else { index != start - 1 }
+    is_in_range = window.range.has(was.word_of(item))
+    index < 0 or if is_in_range { window.start <= index < window.end } else { index != start - 1 }
   }
 }
 
@@ -108,8 +114,10 @@ spec fn OrderedList.had_room(self, was: OrderedList, start: Int, count: Int, roo
 pub spec fn OrderedList.has_spread_least(self, was: OrderedList, start: Int, count: Int) -> Bool {
   opaque
 
-  every room: Room {
-    if @had_room(was, start, count, room) { @keeps_labels_outside(was, room.start, room.end) }
+  every window: Window {
+    if @had_sparse_window(was, start, count, window) {
+      @keeps_labels_outside(was, window.start, window.end)
+    }
   }
 }
 
@@ -188,7 +196,7 @@ pub spec fn OrderedList.has_records(self, saved: [Label], items: [Item]) -> Bool
 }
 
 // Whether the saved labels left one for each record that's between two holders, or after the last.
-pub spec fn OrderedList.had_room_for_records(self, saved: [Label], items: [Item]) -> Bool {
+pub spec fn OrderedList.had_free_labels_for_records(self, saved: [Label], items: [Item]) -> Bool {
   saved.size == items.size and every a in 0..saved.size {
     if holds_label(saved, a) {
       (word, index) = (u64(saved[a]), @index_of(items[a]))
@@ -199,6 +207,11 @@ pub spec fn OrderedList.had_room_for_records(self, saved: [Label], items: [Item]
       }
     }
   }
+}
+
+// The earlier name for that, which importers' claims may use.
+pub spec fn OrderedList.had_room_for_records(self, saved: [Label], items: [Item]) -> Bool {
+  @had_free_labels_for_records(saved, items)
 }
 
 // Whether these items leave about as much room as those of a list that's built by adding at the

@@ -6,7 +6,7 @@ part of precedence
 // Returns the records' indexes in the order that a reopened list has them.
 fn records_in_order(saved: [Label]) -> List<u32> {
   proved require saved.size < 1 << 32
-  claim result.size == saved.size and has_each_index(result) and are_in_order(saved, result)
+  claim result.size == saved.size and has_each_index(result) and follow_saved_labels(saved, result)
 
   var records = List.filled_by(saved.size, record => u32(record))
   records.sort_by(record => u64(saved[record]) -% 1)  // That puts 0 after the highest label.
@@ -90,7 +90,7 @@ spec fn has_each_index(records: [u32]) -> Bool {
 }
 
 // Whether the records are in the order that their saved labels give.
-spec fn are_in_order(saved: [Label], records: [u32]) -> Bool {
+spec fn follow_saved_labels(saved: [Label], records: [u32]) -> Bool {
   (every record in records { record < saved.size }) and every k in 0..records.size {
     every j in 0..k { comes_before(saved, records[j], records[k]) }
   }

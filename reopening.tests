@@ -19,7 +19,7 @@ fn checked_reopening(words: [u64]) -> Checked {
 }
 
 // The number of free labels at each place, from the front of the list to its back.
-fn OrderedList.room(self) -> List<u64> {
+fn OrderedList.free_labels(self) -> List<u64> {
   labels = [no_label] + @labels()
   List.filled_by(labels.size, at => {
     top = if labels.get(at + 1) is some(next) { next - 1 } else { max_label }
@@ -104,8 +104,8 @@ test "a reopened list's slots go in its order, and the latest to be vacated is u
 test "unlabeled records have about as much room everywhere as added ones" (size: ImportSize) {
   var built = OrderedList.new()
   _ = built.add_items(size)
-  room = reopened(List.filled(size, no_label)).list.room()
-  for at, free in built.room() { expect room[at] >= free - free / 10 }
+  imported = reopened(List.filled(size, no_label)).list.free_labels()
+  for at, free in built.free_labels() { expect imported[at] >= free - free / 10 }
 }
 
 test "a reopened list agrees with the other versions" (

@@ -15,10 +15,10 @@ part of precedence
 // This block stands for both ends of the ring. Its size is 0, and every slot in it reads as `ends`.
 const rim: u32 = 0
 
-// A block with fewer slots than this is small, and joins a neighbor that has room for them.
+// A block with fewer slots than this is small, and joins a neighbor that can hold them.
 const small_size = 10
 
-// The most slots that a move puts in a block at once. One split always makes room for this many.
+// The most slots that a move puts in a block at once. After one split, this many always fit.
 const half = capacity / 2
 
 // The place just before the slot at this index, or the end of the block if the index is its size.
@@ -143,13 +143,13 @@ inline fn Ring.add_slot(edit self, place: Position, slot: u32) {
   claim @is_tidy() and @keeps_nodes(was)
   claim @ranks == was.ranks.with_slots(was.rank_of(place), [slot])
 
-  at = @make_room(place, 1)
-  spec roomy = self
+  at = @reserve(place, 1)
+  spec reserved = self
   @blocks[at.block].insert(at.index, slot)
   @nodes[slot].block = at.block
-  @ranks = proof_only(roomy.ranks.with_slots(roomy.rank_of(at), [slot]))
-  @starts = proof_only(roomy.starts.shifted(roomy.chain, at.block, 1))
-  proof adding_is_sound(roomy, self, at, [slot])
+  @ranks = proof_only(reserved.ranks.with_slots(reserved.rank_of(at), [slot]))
+  @starts = proof_only(reserved.starts.shifted(reserved.chain, at.block, 1))
+  proof adding_is_sound(reserved, self, at, [slot])
 }
 
 inline fn Ring.start_removal(edit self, slot: u32) {
@@ -255,11 +255,11 @@ inline fn Ring.move_piece(edit self, run: Run, previous: u32) -> Piece {
   @merge_if_small(from.block)
   to = if previous == ends { @front() } else { @position_of(previous).plus(1) }
   proof row_is_moved(was.ranks, start, slots, start_after_move(start, size, place))
-  @add_slots(@make_room(to, size), slots)
+  @add_slots(@reserve(to, size), slots)
   Piece { size, last: slots[size - 1], follower }
 }
 
-// The block must have room for them.
+// The block must have the capacity for them.
 inline fn Ring.add_slots(edit self, at: Position, slots: [u32]) {
   proved require @is_sound() and @can_edit(at) and @ranks.can_take(slots)
   proved require @blocks[at.block].size + slots.size <= capacity
@@ -298,20 +298,20 @@ inline fn Ring.take_slots(edit self, at: Position, end: Fill) {
   proof taking_is_sound(old self, self, at, end - at.index)
 }
 
-// Returns a position for the same place in the order, in a block that has room for count slots.
-inline fn Ring.make_room(edit self, at: Position, count: Fill) -> Position {
-  proved require @can_make_room(at, count)
-  claim @has_made_room(old self, at, count, result)
+// Returns a position for the same place in the order, in a block that can hold count more slots.
+inline fn Ring.reserve(edit self, at: Position, count: Fill) -> Position {
+  proved require @can_reserve(at, count)
+  claim @has_reserved(old self, at, count, result)
 
-  if at.block != rim and @blocks[at.block].has_room_for(count) { at } else { @split(at, count) }
+  if at.block != rim and @blocks[at.block].has_capacity_for(count) { at } else { @split(at, count) }
 }
 
 // Passes the block's last slots on to the next block, or to a new one. The block keeps every slot
 // that's before the place, so that typing and appending leave full blocks behind them.
 fn Ring.split(edit self, at: Position, count: Fill) -> Position {
-  proved require @can_make_room(at, count)
+  proved require @can_reserve(at, count)
   proved require at.block == rim or @blocks[at.block].size + count > capacity
-  claim @has_made_room(old self, at, count, result)
+  claim @has_reserved(old self, at, count, result)
 
   proof block_agrees(self, at.block)
   proof if at.block != rim { blocks_are_few(self, at.block) }
@@ -321,7 +321,7 @@ fn Ring.split(edit self, at: Position, count: Fill) -> Position {
   kept = min(max(at.index, half), Int(size))
   fits_here = kept + count <= capacity
   passed = size - kept + if fits_here { 0 } else { count }
-  fits_next = next != rim and @blocks[next].has_room_for(passed)
+  fits_next = next != rim and @blocks[next].has_capacity_for(passed)
   to = Position { block: if fits_next { next } else { @add_block(at.block) }, index: 0 }
   spec linked = self
   @take_slots(Position { block: at.block, index: kept }, size)
@@ -344,7 +344,7 @@ fn Ring.merge(edit self, block: u32) {
   claim @is_settled() and @keeps_order(old self)
 
   Block { size, previous, next, .. } = @blocks[block]
-  if previous != rim and @blocks[previous].has_room_for(size) {
+  if previous != rim and @blocks[previous].has_capacity_for(size) {
     @empty_into(block, @end_of(previous))
 
     // That may have made neighbors of two small blocks.
@@ -352,7 +352,7 @@ fn Ring.merge(edit self, block: u32) {
     if next != rim and @is_small(previous) and @is_small(next) {
       @empty_into(next, @end_of(previous))
     }
-  } else if next != rim and @blocks[next].has_room_for(size) {
+  } else if next != rim and @blocks[next].has_capacity_for(size) {
     @empty_into(block, Position { block: next, index: 0 })
   } else if size == 0 {
     @remove_block(block)

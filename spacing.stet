@@ -86,15 +86,15 @@ pub fn Gap.fit(self, count: Count, streak: Streak = Streak {}) -> Spacing? {
   is_one_end = is_front != is_back
   if is_one_end { step = min(step, group_size) }
 
-  leaves_room_below = if is_one_end { is_front } else { streak.heading == :backward }
-  first = if leaves_room_below { @top - (count * step - 1) } else { @below + step }
+  counts_from_top = if is_one_end { is_front } else { streak.heading == :backward }
+  first = if counts_from_top { @top - (count * step - 1) } else { @below + step }
   Spacing { first, step }
 }
 
-// Chooses labels for all of a new list's items at once. Sharing the whole gap evenly would leave
-// the ends no room to grow. So they start in the middle and go one group apart, as added items do.
-// More than 2^30 go closer, so that they never take more than a quarter of the labels.
-pub fn Spacing.for_new_list(count: Count) -> Spacing {
+// Chooses labels for an import, in which no record has one. Sharing the whole gap evenly would
+// leave the ends no room to grow. So they start in the middle and go one group apart, as added
+// items do. More than 2^30 go closer, so that they never take more than a quarter of the labels.
+pub fn Spacing.for_import(count: Count) -> Spacing {
   claim result.lies_within(count, (1 << 63) - 1, (3 << 62) - 1)
   claim result.step >= if count <= 1 << 30 { 1 << 32 } else { 1 << 30 }
 

@@ -38,10 +38,10 @@ test "a streak ends when its heading changes" {
   expect streak.followed_by(:elsewhere).followed_by(:elsewhere).repeats == 0
 }
 
-test "a new list's items only go closer than a group if there are more than 2^30" {
-  expect Spacing.for_new_list(1 << 30) == Spacing { first: middle, step: group_size }
-  expect Spacing.for_new_list(1 << 31) == Spacing { first: middle, step: group_size / 2 }
-  expect Spacing.for_new_list((1 << 32) - 1) == Spacing { first: middle, step: group_size / 4 }
+test "an import's items only go closer than a group if there are more than 2^30" {
+  expect Spacing.for_import(1 << 30) == Spacing { first: middle, step: group_size }
+  expect Spacing.for_import(1 << 31) == Spacing { first: middle, step: group_size / 2 }
+  expect Spacing.for_import((1 << 32) - 1) == Spacing { first: middle, step: group_size / 4 }
 }
 
 test sparse_range {

@@ -43,13 +43,13 @@ proof fn outsiders_are_outside(
   if end < ring.ranks.count { rank_has_slot(ring, end, rim) }
 }
 
-// A row that's in a room stays there when it takes in the rest of its own sparse range.
-proof fn widening_stays_in_room(
+// A row that's in a window stays there when it takes in the rest of its own sparse range.
+proof fn widening_stays_in_window(
   ring: Ring,
   start: Int,
   count: Int,
   previous: u32,
-  room: Room,
+  window: Window,
   row: Row,
   wider: Row,
 ) {
@@ -62,12 +62,14 @@ proof fn widening_stays_in_room(
 
   require ring.has_labels(wider.start, row.start, range.low, max_label)
   require ring.has_labels(row.end, wider.end, 0, range.high())
-  require ring.has_room(start, count, label, room), room.start <= row.start, row.end <= room.end
+  require ring.has_sparse_window(start, count, label, window),
+    window.start <= row.start,
+    row.end <= window.end
 
-  claim room.start <= wider.start and wider.end <= room.end
+  claim window.start <= wider.start and wider.end <= window.end
 
-  // The room is sparse enough for the row too, so the row's own range is inside it.
-  prove room.range.low <= range.low and range.high() <= room.range.high()
+  // The window is sparse enough for the row too, so the row's own range is inside it.
+  prove window.range.low <= range.low and range.high() <= window.range.high()
 
   rank_has_slot(ring, wider.start, rim)
   rank_has_slot(ring, wider.end - 1, rim)

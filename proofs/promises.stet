@@ -39,19 +39,23 @@ proof fn least_is_spread(
 
   spec label = placed.nodes[previous].label
 
-  require now.ring.has_stayed_in_every_room(placed, start, count, label)
+  require now.ring.has_stayed_in_every_window(placed, start, count, label)
     or now.ring.keeps_labels_outside(placed, start, start + count)
 
   claim now.has_spread_least(was, start, count)
 
   words_are_kept(was, placed, now, start, count)
-  prove every room: Room {
-    if now.had_room(was, start, count, room) { placed.has_room(start, count, label, room) }
+  prove every window: Window {
+    if now.had_sparse_window(was, start, count, window) {
+      placed.has_sparse_window(start, count, label, window)
+    }
   } by {
     prove now.index_of(now.ring.item_in(previous)) == start - 1
     prove every slot in 0..placed.nodes.size {
       rank = placed.ranks.by_slot[slot]
-      rank < 0 or room.start <= rank < room.end or not room.range.has(placed.nodes[slot].label)
+      rank < 0
+        or window.start <= rank < window.end
+        or not window.range.has(placed.nodes[slot].label)
     } by {
       prove now.index_of(now.ring.item_in(u32(slot))) == placed.ranks.by_slot[slot]
     }
@@ -130,17 +134,17 @@ proof fn records_are_placed(
 ) {
   require saved.size == records.size == row.size,
     has_each_index(records),
-    are_in_order(saved, records)
+    follow_saved_labels(saved, records)
   require every k in 0..row.size { row[k] == u64(saved[records[k]]) }
   require list.has_row(labels, records, items, saved.size)
-  require if has_room_everywhere(row) {
+  require if has_free_labels_everywhere(row) {
     every k in 0..row.size {
       if is_holder(row, k) { labels[k] == row[k] }
     }
   }
 
   claim list.has_records(saved, items)
-  claim if list.had_room_for_records(saved, items)
+  claim if list.had_free_labels_for_records(saved, items)
       or every record in 0..saved.size { holds_label(saved, record) } {
     every record in 0..saved.size {
       if holds_label(saved, record) { list.word_of(items[record]) == u64(saved[record]) }
@@ -154,10 +158,12 @@ proof fn records_are_placed(
 
   prove every k in 0..row.size { is_holder(row, k) == holds_label(saved, records[k]) }
 
-  if every record in 0..saved.size { holds_label(saved, record) } { rising_labels_have_room(row) }
+  if every record in 0..saved.size { holds_label(saved, record) } {
+    rising_labels_need_no_more(row)
+  }
 }
 
-proof fn rising_labels_have_room(row: [u64]) {
+proof fn rising_labels_need_no_more(row: [u64]) {
   require are_rising(row)
-  claim has_room_everywhere(row)
+  claim has_free_labels_everywhere(row)
 }

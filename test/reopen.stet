@@ -45,8 +45,8 @@ fn main() {
     Console.print("{pattern}: {caller.reports} reports in {caller.time.ms()} ms")
     match pattern {
       :shuffled => check_dense(edit caller)
-      :unlabeled => check_roomy(edit caller, size)
-      :all_fives => check_roomy(edit caller, size - 1)
+      :unlabeled => check_gaps(edit caller, size)
+      :all_fives => check_gaps(edit caller, size - 1)
       :pairs | :top_pairs | :highest | :knots | :growing | :scattered => check_restart(caller)
     }
   }
@@ -67,7 +67,7 @@ fn check_dense(edit caller: Caller) {
   if not caller.is_in_step() { panic("the saved labels are wrong after an insertion") }
 }
 
-fn check_roomy(edit caller: Caller, reports: Int) {
+fn check_gaps(edit caller: Caller, reports: Int) {
   if caller.reports != reports { panic("there were {caller.reports} reports") }
   for item in caller.list.items().list() { caller.insert(:after(item)) }
   if caller.reports != reports { panic("the newcomers left no room between them") }
