@@ -7,7 +7,7 @@
 
 pub module
 
-part generations, labels, layout, ordering, promises, ranks, reopening, ring
+part generations, items, labels, layout, ordering, promises, ranks, reopening, ring
 part proofs/layout, proofs/ordering, proofs/promises, proofs/ranks
 
 import ./block { Block, Fill, capacity }
@@ -245,52 +245,7 @@ pub fn OrderedList.items(self) -> Items {
   claim never panics
   claim terminates
 
-  proof leaving_agrees(@ring)
-  Leaving { block, slot } = @ring.leaving
-  skipped = Position { block, index: @ring.blocks[block].index_of(slot) }
-  Items { list: self, slots: [], at: 0, rest: @ring.front(), skipped }
-}
-
-// The items that are left are those in `slots` from `at` on, and then those past `rest`, apart
-// from the leaving slot at `skipped`.
-pub type Items { list: read OrderedList, slots: [u32], at: Size, rest: Position, skipped: Position }
-  claim @is_sound()
-
-pub Items is Iterator {
-  fn next(edit self) -> Item? {
-    claim never panics
-    claim terminates
-    claim @list == (old self).list and @list.is_at(result, (old self).index())
-    claim @index() == (old self).index() + Int(result is not none)
-
-    while @at >= @slots.size {
-      invariant @is_sound() and @list == (old self).list and @index() == (old self).index()
-
-      spec parts_left = 2 * @list.ring.chain.blocks_from(@rest.block) + Int(@rest.index == 0)
-
-      decreases parts_left
-
-      proof block_agrees(@list.ring, @rest.block)
-      proof leaving_agrees(@list.ring)
-      if @rest.block == rim { return none }
-      proof slots_agree(@list.ring, @rest.block)
-      block = @list.ring.blocks[@rest.block]
-      @list.ring.blocks.prefetch(block.next)
-      @at = @rest.index
-      if @rest.block == @skipped.block and @at == 0 {
-        // This block is taken in two parts, on either side of the leaving slot.
-        @slots = block.slots[..@skipped.index]
-        @rest = @skipped.plus(1)
-      } else {
-        @slots = block.slots[..block.size]
-        @rest = Position { block: block.next, index: 0 }
-      }
-    }
-
-    slot = @slots[@at]
-    @at += 1
-    @list.ring.item_in(slot)
-  }
+  Items.new(self)
 }
 
 // Adds an item, and calls report once for each other item whose label changes. The new item had no

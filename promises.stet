@@ -282,21 +282,6 @@ spec fn Ring.has_items_of(self, was: OrderedList) -> Bool {
 // The index of the item that the walk returns next.
 pub spec fn Items.index(self) -> Int { @rest_index() - (@slots.size - @at) }
 
-spec fn Items.rest_index(self) -> Int {
-  ring = @list.ring
-  if @rest.block == rim or not ring.has_position(@rest) { @list.size } else { ring.rank_of(@rest) }
-}
-
-spec fn Items.is_sound(self) -> Bool {
-  ring = @list.ring
-  ring.has_position(@rest)
-    and @skipped.block == ring.leaving.block
-    and (@skipped.block == rim or @skipped.index == ring.starts.leaving)
-    and (@rest.index == 0 or @rest.block == @skipped.block and @rest.index == @skipped.index + 1)
-    and @at <= @slots.size
-    and every k in @at..@slots.size { 0 <= ring.rank(@slots[k]) == @index() + k - @at }
-}
-
 // No index is left out, and no two items share one.
 pub proof fn each_index_has_one_item(list: OrderedList, index: Int) {
   require 0 <= index < list.size
