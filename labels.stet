@@ -47,7 +47,8 @@ inline fn Ring.label_run(
   gap = @gap_at(neighbors)
   if gap.fit(count, trend.streak) is some(spacing) {
     match arrival {
-      // `assign` would do the same, but has to search the item's block first.
+      // A new item needs no report, so this skips the search of its block that `assign` needs. The
+      // proof below holds both ways to the same result.
       :inserted => @nodes[run.first].label = spacing.first
       :moved => @assign(@position_of(run.first), count, spacing, report)
     }

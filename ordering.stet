@@ -69,18 +69,6 @@ spec fn Ring.row_between(self, left: Position, right: Position) -> Row {
   Row { start: @rank_of(left), end: @rank_of(right) }
 }
 
-// A range of labels, and the ranks start..end.
-spec data Window { range: Range, start: Int, end: Int }
-
-// Whether the range is aligned, and is sparse enough for all those ranks, which include the `count`
-// that are arriving at `start`.
-spec fn Window.can_take(self, start: Int, count: Int) -> Bool {
-  @range.is_aligned()
-    and @start <= start
-    and start + count <= @end
-    and (@end - @start) * (@end - @start) <= @range.mask
-}
-
 // Whether the window's range has the label, and has no slot whose rank isn't one of the window's.
 spec fn Ring.has_sparse_window(self, start: Int, count: Int, label: u64, window: Window) -> Bool {
   opaque

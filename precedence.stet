@@ -3,7 +3,7 @@
 // A new item takes a free label between its neighbors'. If there's none, the smallest aligned range
 // of labels around it that's sparse enough is spread out, and each label that changes is reported.
 //
-// promises.stet defines the words that the claims here use.
+// promises.stet and generations.stet define the words that the claims here use.
 
 pub module
 
@@ -72,25 +72,8 @@ Refusal is Shown {
   }
 }
 
-// The node in this slot is no item, and stands for both ends of the list.
-const ends: u32 = 0
-
-// The label of a node that isn't in the order. It's below every item's.
-const no_label: u64 = 0
-
 // How many items `next` and `previous` prefetch.
 const lookahead = 6
-
-// What a slot holds. generations.stet explains the generation. A vacant slot is in no block, and
-// its `block` is the next vacant slot instead. That keeps a node to 16 bytes, so that it never
-// spans two cache lines.
-type Node { label: u64 = no_label, generation: u32 = 0, block: u32 = rim }
-
-// Two neighboring slots, which items are about to go between.
-data Neighbors { previous: u32, next: u32 }
-
-// The slots at the ends of a row of items.
-data Run { first: u32, last: u32 }
 
 pub type OrderedList { ring: Ring = Ring {}, pub readonly size: Size = 0, trend: Trend = Trend {} }
   // The blocks hold each item once, and the labels rise from the first item to the last.

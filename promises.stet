@@ -1,4 +1,8 @@
-// The words that the list's claims are written in. None of this is compiled.
+// The words that the list's public claims are written in, with the definitions that they rest on,
+// and two lemmas for callers. None of this is compiled.
+//
+// The words for removed items and wear are with their explanation, in generations.stet. Those for
+// how indexes shift, such as `rank_with`, are in ranks.stet.
 
 part of precedence
 
@@ -26,6 +30,26 @@ pub spec fn OrderedList.index_at(self, place: Place) -> Int {
 // Whether this is the item at the index, or is none for an index that's past either end.
 pub spec fn OrderedList.is_at(self, item: Item?, index: Int) -> Bool {
   if item is some(found) { 0 <= index == @index_of(found) } else { not 0 <= index < @size }
+}
+
+// The index of the item that the walk returns next.
+pub spec fn Items.index(self) -> Int { @rest_index() - (@slots.size - @at) }
+
+// No index is left out, and no two items share one.
+pub proof fn each_index_has_one_item(list: OrderedList, index: Int) {
+  require 0 <= index < list.size
+  claim any item: Item { list.index_of(item) == index }
+  claim every a: Item {
+    every b: Item {
+      if list.index_of(a) == index and list.index_of(b) == index { a == b }
+    }
+  }
+
+  ranks_differ(list.ring)
+  rank_has_slot(list.ring, index, rim)
+  if list.ring.ranks.by_slot.find_where(rank => rank == index) is some(slot) {
+    prove list.index_of(list.ring.item_in(u32(slot))) == index
+  }
 }
 
 // How many more items the list can take.
@@ -90,6 +114,18 @@ pub spec fn OrderedList.has_used_free_labels(
   every low: u64 {
     if @had_free_labels(was, start, count, low) { @keeps_labels_outside(was, start, start + count) }
   }
+}
+
+// A range of labels, and the items at the indexes start..end.
+spec data Window { range: Range, start: Int, end: Int }
+
+// Whether the range is aligned, and is sparse enough for all those items, which include the `count`
+// that are arriving at `start`.
+spec fn Window.can_take(self, start: Int, count: Int) -> Bool {
+  @range.is_aligned()
+    and @start <= start
+    and start + count <= @end
+    and (@end - @start) * (@end - @start) <= @range.mask
 }
 
 // Whether the window could take the `count` items that have arrived at `start`. Its range has to
@@ -261,40 +297,4 @@ spec fn OrderedList.are_due(
         any change in reports { change.item == items[record] }
       }
     }
-}
-
-// Whether the ring has the list's items under the same labels, and perhaps a new one with none.
-spec fn Ring.has_items_of(self, was: OrderedList) -> Bool {
-  was.ring.nodes.size <= @nodes.size
-    and @reports == was.ring.reports
-    and every slot in 0..@nodes.size {
-      if slot < was.ring.nodes.size {
-        @nodes[slot].label == was.ring.nodes[slot].label
-          and @nodes[slot].generation == was.ring.nodes[slot].generation
-          and (was.ring.ranks.by_slot[slot] < 0
-            or @ranks.by_slot.get(slot) is some(rank) and rank >= 0)
-      } else {
-        @nodes[slot].label == no_label
-      }
-    }
-}
-
-// The index of the item that the walk returns next.
-pub spec fn Items.index(self) -> Int { @rest_index() - (@slots.size - @at) }
-
-// No index is left out, and no two items share one.
-pub proof fn each_index_has_one_item(list: OrderedList, index: Int) {
-  require 0 <= index < list.size
-  claim any item: Item { list.index_of(item) == index }
-  claim every a: Item {
-    every b: Item {
-      if list.index_of(a) == index and list.index_of(b) == index { a == b }
-    }
-  }
-
-  ranks_differ(list.ring)
-  rank_has_slot(list.ring, index, rim)
-  if list.ring.ranks.by_slot.find_where(rank => rank == index) is some(slot) {
-    prove list.index_of(list.ring.item_in(u32(slot))) == index
-  }
 }

@@ -1,4 +1,8 @@
-// Keeps the items' slot numbers in order, in a ring of blocks. It knows nothing of labels.
+// The Ring, which holds each slot's node, and the code that keeps the slots in order in its blocks.
+//
+// A node has its slot's block, label and generation. The code here changes only the block.
+// labels.stet has the Ring's methods for labels and reports, and generations.stet those for
+// generations and the pool.
 //
 // With a link from each item to the next, a walk would wait for memory at every step. Here it waits
 // once for each block, and the reads of the block's items overlap.
@@ -12,6 +16,12 @@
 
 part of precedence
 
+// The node in this slot is no item, and stands for both ends of the list.
+const ends: u32 = 0
+
+// The label of a node that isn't in the order. It's below every item's.
+const no_label: u64 = 0
+
 // This block stands for both ends of the ring. Its size is 0, and every slot in it reads as `ends`.
 const rim: u32 = 0
 
@@ -20,6 +30,17 @@ const small_size = 10
 
 // The most slots that a move puts in a block at once. After one split, this many always fit.
 const half = capacity / 2
+
+// What a slot holds. generations.stet explains the generation. A vacant slot is in no block, and
+// its `block` is the next vacant slot instead. That keeps a node to 16 bytes, so that it never
+// spans two cache lines.
+type Node { label: u64 = no_label, generation: u32 = 0, block: u32 = rim }
+
+// Two neighboring slots, which items are about to go between.
+data Neighbors { previous: u32, next: u32 }
+
+// The slots at the ends of a row of items.
+data Run { first: u32, last: u32 }
 
 // The place just before the slot at this index, or the end of the block if the index is its size.
 data Position { block: u32, index: Fill }

@@ -2,6 +2,22 @@
 
 part of precedence
 
+// Whether the ring has the list's items under the same labels, and perhaps a new one with none.
+spec fn Ring.has_items_of(self, was: OrderedList) -> Bool {
+  was.ring.nodes.size <= @nodes.size
+    and @reports == was.ring.reports
+    and every slot in 0..@nodes.size {
+      if slot < was.ring.nodes.size {
+        @nodes[slot].label == was.ring.nodes[slot].label
+          and @nodes[slot].generation == was.ring.nodes[slot].generation
+          and (was.ring.ranks.by_slot[slot] < 0
+            or @ranks.by_slot.get(slot) is some(rank) and rank >= 0)
+      } else {
+        @nodes[slot].label == no_label
+      }
+    }
+}
+
 // `placed` is the ring once the items were in their place, and before they were labeled.
 proof fn labeling_keeps_promises(
   was: OrderedList,
