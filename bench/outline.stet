@@ -1,6 +1,7 @@
 // A large outline that's being edited by a caller who keeps a saved copy of every label.
-import precedence { Item, Label, OrderedList, Place }
+import precedence { Item, Label, Place }
 import random
+import ./caller { Caller }
 
 const cursor_count = 8
 const recent_count = 1024
@@ -11,9 +12,7 @@ const longest_run = 20
 data Cursor { item: Item, left: Int }
 
 pub type Editor {
-  pub readonly list: OrderedList,
-  saved: List<Label>,  // By slot.
-  items: List<Item>,   // In no order, to pick from.
+  pub readonly caller: Caller,
   rng: random.Rng = random.new(1),
 
   recent: [Item; recent_count],  // The latest to be inserted or moved. Some may have been removed.
@@ -23,26 +22,17 @@ pub type Editor {
   crowded: Item,  // The newest item in the crowded spot.
 
   pub readonly earlier: Int = 0,  // The comparisons whose answer was yes.
-  pub readonly reports: Int = 0,
-  pub readonly digest: u64 = 0,  // Of every label that a walk has passed, in order.
+  pub readonly digest: u64 = 0,   // Of every label that a walk has passed, in order.
 }
 
 // Adds `size` items at the end of a new list.
 pub fn Editor.new(size: Size) -> Editor {
   require size >= 1
 
-  var list = OrderedList.new(), saved: List<Label> = [0], items = List<Item>()
-  for _ in 0..size {
-    item = list.insert(:last, change => { saved[change.item.slot] = change.to })
-    saved.push(list.label(item))
-    items.push(item)
-  }
-
-  middle = items[size / 2]
+  caller = Caller.new(size)
+  middle = caller.items[size / 2]
   Editor {
-    list,
-    saved,
-    items,
+    caller,
     recent: [middle; recent_count],
     cursors: [Cursor { item: middle, left: 0 }; cursor_count],
     crowded: middle,
@@ -64,33 +54,27 @@ pub fn Editor.make_calls(edit self, calls: Size) {
 // Goes through the whole list, and panics unless the saved labels rise.
 pub fn Editor.walk(edit self) {
   var previous = Label(0), count = 0, digest = @digest
-  for item in @list.items() {
-    label = @saved[item.slot]
+  for item in @caller.list.items() {
+    label = @caller.saved_label(item)
     if label <= previous { panic("the saved labels are out of order") }
     previous = label
     count += 1
     digest = digest.rotate_left(1) ^ u64(label)
   }
 
-  if count != @items.size { panic("the walk passed {count} of {@items.size} items") }
+  if count != @caller.items.size {
+    panic("the walk passed {count} of {@caller.items.size} items")
+  }
+
   @digest = digest
 }
 
-// Whether the list has every item, under the label that was saved for it.
-pub fn Editor.is_in_step(self) -> Bool {
-  for item in @items {
-    if @list.label(item) != @saved[item.slot] { return false }
-  }
-
-  @list.size == @items.size
-}
-
-fn Editor.compare(edit self, a: Item, b: Item) { @earlier += Int(@list.precedes(a, b)) }
+fn Editor.compare(edit self, a: Item, b: Item) { @earlier += Int(@caller.list.precedes(a, b)) }
 
 fn Editor.insert_somewhere(edit self) {
   match @rng.below(20) {
     0 => {
-      if not @list.has(@crowded) { @crowded = @recent_item() }
+      if not @caller.list.has(@crowded) { @crowded = @recent_item() }
       @crowded = @insert(if @rng.below(2) == 0 { :before(@crowded) } else { :after(@crowded) })
     }
     1..=4 => _ = @insert(:after(@any_item()))
@@ -102,7 +86,7 @@ fn Editor.continue_burst(edit self) {
   turn = @turns % cursor_count
   @turns += 1
   var cursor = @cursors[turn]
-  if cursor.left == 0 or not @list.has(cursor.item) {
+  if cursor.left == 0 or not @caller.list.has(cursor.item) {
     item = if @rng.below(5) == 0 { @any_item() } else { @recent_item() }
     cursor = Cursor { item, left: @rng.between(1, longest_burst) }
   }
@@ -111,20 +95,13 @@ fn Editor.continue_burst(edit self) {
 }
 
 fn Editor.insert(edit self, place: Place) -> Item {
-  item = @list.insert(place, change => {
-    @saved[change.item.slot] = change.to
-    @reports += 1
-  })
-
-  label = @list.label(item)
-  if item.slot < @saved.size { @saved[item.slot] = label } else { @saved.push(label) }
-  @items.push(item)
+  item = @caller.insert(place)
   @touch(item)
   item
 }
 
 fn Editor.remove_any(edit self) {
-  if @items.size > 1 { @list.remove(@items.swap_remove(@rng.below(@items.size))) }
+  if @caller.items.size > 1 { @caller.swap_remove(@rng.below(@caller.items.size)) }
 }
 
 fn Editor.move_some_run(edit self) {
@@ -132,18 +109,14 @@ fn Editor.move_some_run(edit self) {
   last = @item_past(first, @rng.below(longest_run))
   is_near = @rng.below(2) == 0
   target = if is_near { @item_past(last, @rng.between(1, longest_run)) } else { @any_item() }
-  @list.move_run(first, last, :after(target), change => {
-    @saved[change.item.slot] = change.to
-    @reports += 1
-  }) catch :place_inside_run {}
-
+  @caller.move_run(first, last, :after(target)) catch :place_inside_run {}
   @touch(first)
 }
 
 // Returns the item that's so many steps on, or the last if the list ends first.
 fn Editor.item_past(self, start: Item, steps: Int) -> Item {
   var item = start
-  for _ in 0..steps { item = @list.next(item) else break }
+  for _ in 0..steps { item = @caller.list.next(item) else break }
   item
 }
 
@@ -152,9 +125,9 @@ fn Editor.touch(edit self, item: Item) {
   @touches += 1
 }
 
-fn Editor.any_item(edit self) -> Item { @items[@rng.below(@items.size)] }
+fn Editor.any_item(edit self) -> Item { @caller.items[@rng.below(@caller.items.size)] }
 
 fn Editor.recent_item(edit self) -> Item {
   item = @recent[@rng.below(recent_count)]
-  if @list.has(item) { item } else { @any_item() }
+  if @caller.list.has(item) { item } else { @any_item() }
 }

@@ -1,6 +1,7 @@
 // Ways to use a list, from the easiest to the hardest, for the benchmark and test/scale.stet.
-import precedence { Item, Label, OrderedList, Place }
+import precedence { Item, Place }
 import random
+import ./caller { Caller }
 
 pub type Workload =
   | append
@@ -14,42 +15,38 @@ pub type Workload =
   | move_scattered  // Moves short runs to random places.
   | move_zigzag     // Moves items from the front into a zigzag.
 
-// A caller that keeps a copy of every label.
-pub type Caller {
-  pub readonly list: OrderedList = OrderedList.new(),
-  items: List<Item> = [],    // In the order that they were inserted.
-  saved: List<Label> = [0],  // By slot.
+// Makes a workload's calls, and counts its relabelings.
+pub type Driver {
+  pub readonly caller: Caller,
   rng: random.Rng = random.new(1),
-  pub readonly relabelings: Int = 0,  // This leaves out the one that each moved item has to have.
+  own_reports: Int = 0,  // The one that each moved item has to have.
 }
 
-// Returns a caller whose list is ready for the workload.
-pub fn Caller.new(workload: Workload, calls: Size) -> Caller {
-  var caller = Caller {}
+// Returns a driver whose list is ready for the workload.
+pub fn Driver.new(workload: Workload, calls: Size) -> Driver {
   size = if workload is :move_scattered | :move_zigzag { calls + 9 } else { 9 }
-  for _ in 0..size { caller.insert(:last) }
-  caller
+  Driver { caller: Caller.new(size) }
 }
 
-pub fn Caller.run(edit self, workload: Workload, calls: Size) {
+pub fn Driver.run(edit self, workload: Workload, calls: Size) {
   for call in 0..calls {
-    newest = @items[@items.size - 1]
+    newest = @caller.items[@caller.items.size - 1]
     match workload {
-      :append => @insert(:last)
-      :prepend => @insert(:first)
+      :append => _ = @caller.insert(:last)
+      :prepend => _ = @caller.insert(:first)
       :queue => {
-        @insert(:last)
-        if call >= 991 { @list.remove(@items[call - 991]) }
+        _ = @caller.insert(:last)
+        if call >= 991 { @caller.dequeue() }
       }
-      :scattered => @insert(:after(@random_item()))
-      :after_newest => @insert(:after(if call == 0 { @items[0] } else { newest }))
-      :before_newest => @insert(:before(newest))
-      :eight_cursors => @insert(:before(@items[call % 8 + 1]))
-      :zigzag => @insert(zigzag(call, newest))
+      :scattered => _ = @caller.insert(:after(@random_item()))
+      :after_newest => _ = @caller.insert(:after(if call == 0 { @caller.items[0] } else { newest }))
+      :before_newest => _ = @caller.insert(:before(newest))
+      :eight_cursors => _ = @caller.insert(:before(@caller.items[call % 8 + 1]))
+      :zigzag => _ = @caller.insert(zigzag(call, newest))
       :move_scattered => @move_random_run()
       :move_zigzag => {
-        moved_last = if call == 0 { newest } else { @items[call - 1] }
-        @move_run(@items[call], @items[call], 1, zigzag(call, moved_last))
+        moved_last = if call == 0 { newest } else { @caller.items[call - 1] }
+        @move_run(@caller.items[call], @caller.items[call], 1, zigzag(call, moved_last))
       }
     }
   }
@@ -57,45 +54,28 @@ pub fn Caller.run(edit self, workload: Workload, calls: Size) {
 
 // Moves the first count items that were inserted to just after the newest. They must still be in a
 // row.
-pub fn Caller.move_oldest(edit self, count: Size) {
-  @move_run(@items[0], @items[count - 1], count, :after(@items[@items.size - 1]))
+pub fn Driver.move_oldest(edit self, count: Size) {
+  @move_run(
+    @caller.items[0],
+    @caller.items[count - 1],
+    count,
+    :after(@caller.items[@caller.items.size - 1]),
+  )
 }
 
-// Whether every saved label is current, and they rise from the first item to the last.
-pub fn Caller.is_in_step(self) -> Bool {
-  var previous = Label(0), count = 0
-  for item in @list.items() {
-    label = @saved[item.slot]
-    if label != @list.label(item) or label <= previous { return false }
-    previous = label
-    count += 1
-  }
+pub fn Driver.relabelings(self) -> Int { @caller.reports() - @own_reports }
 
-  count == @list.size
-}
-
-pub fn Caller.random_item(edit self) -> Item { @items[@rng.below(@items.size)] }
+pub fn Driver.random_item(edit self) -> Item { @caller.items[@rng.below(@caller.items.size)] }
 
 fn zigzag(call: Int, item: Item) -> Place {
   if call % 2 == 0 { :before(item) } else { :after(item) }
 }
 
-fn Caller.insert(edit self, place: Place) {
-  item = @list.insert(place, change => {
-    @saved[change.item.slot] = change.to
-    @relabelings += 1
-  })
-
-  label = @list.label(item)
-  if item.slot < @saved.size { @saved[item.slot] = label } else { @saved.push(label) }
-  @items.push(item)
-}
-
-fn Caller.move_random_run(edit self) {
+fn Driver.move_random_run(edit self) {
   first = @random_item()
   target = @random_item()
   var last = first, count = 1
-  while count < 4 and @list.next(last) is some(next) and next != target {
+  while count < 4 and @caller.list.next(last) is some(next) and next != target {
     last = next
     count += 1
   }
@@ -103,12 +83,8 @@ fn Caller.move_random_run(edit self) {
   @move_run(first, last, count, :before(target))
 }
 
-fn Caller.move_run(edit self, first: Item, last: Item, count: Int, place: Place) {
-  var reports = 0
-  @list.move_run(first, last, place, change => {
-    @saved[change.item.slot] = change.to
-    reports += 1
-  })
-
-  @relabelings += max(reports - count, 0)
+fn Driver.move_run(edit self, first: Item, last: Item, count: Int, place: Place) {
+  before = @caller.reports()
+  @caller.move_run(first, last, place)
+  @own_reports += min(@caller.reports() - before, count)
 }

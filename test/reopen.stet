@@ -3,6 +3,7 @@
 // grow. It prints the times.
 import precedence { Item, Label, OrderedList, Place }
 import random
+import ../bench/caller { Caller }
 
 const size = 1_000_000
 
@@ -41,8 +42,8 @@ fn words_of(pattern: Pattern) -> List<u64> {
 
 fn main() {
   for pattern in Pattern.all {
-    var caller = Caller.reopen(words_of(pattern))
-    Console.print("{pattern}: {caller.reports} reports in {caller.time.ms()} ms")
+    var (caller, time) = reopen(words_of(pattern))
+    Console.print("{pattern}: {caller.reports()} reports in {time.ms()} ms")
     match pattern {
       :shuffled => check_dense(edit caller)
       :unlabeled => check_gaps(edit caller, size)
@@ -62,66 +63,64 @@ fn main() {
 }
 
 fn check_dense(edit caller: Caller) {
-  if caller.reports > 0 { panic("labels that were only close together were changed") }
-  caller.insert(:after(caller.list.first() else panic("the list has a million items")))
+  if caller.reports() > 0 { panic("labels that were only close together were changed") }
+  _ = caller.insert(:after(caller.list.first() else panic("the list has a million items")))
   if not caller.is_in_step() { panic("the saved labels are wrong after an insertion") }
 }
 
 fn check_gaps(edit caller: Caller, reports: Int) {
-  if caller.reports != reports { panic("there were {caller.reports} reports") }
-  for item in caller.list.items().list() { caller.insert(:after(item)) }
-  if caller.reports != reports { panic("the newcomers left no room between them") }
+  if caller.reports() != reports { panic("there were {caller.reports()} reports") }
+  for item in caller.list.items().list() { _ = caller.insert(:after(item)) }
+  if caller.reports() != reports { panic("the newcomers left no room between them") }
 }
 
 fn check_restart(caller: Caller) {
-  again = Caller.reopen(caller.list.items().map(item => u64(caller.saved[item.slot])))
-  if again.reports > 0 { panic("reopening a list's current labels changed some") }
+  (again, _) = reopen(caller.list.items().map(item => u64(caller.saved_label(item))))
+  if again.reports() > 0 { panic("reopening a list's current labels changed some") }
 }
 
 // Relabelings have to stay few on average, even at an end that has no labels left beyond it.
 fn check_growth(pattern: Pattern, place: Place) {
-  var caller = Caller.reopen(words_of(pattern))
-  before = caller.reports
-  for _ in 0..size { caller.insert(place) }
+  var (caller, _) = reopen(words_of(pattern))
+  before = caller.reports()
+  for _ in 0..size { _ = caller.insert(place) }
   if not caller.is_in_step() {
     panic("the saved labels are wrong after adding to {pattern}")
   }
 
-  if caller.reports - before > 20 * size {
-    panic("adding to {pattern} caused {caller.reports - before} relabelings")
+  if caller.reports() - before > 20 * size {
+    panic("adding to {pattern} caused {caller.reports() - before} relabelings")
   }
 }
 
 // Imports unlabeled records, and adds a million items at one end. After every tenth, it inserts one
 // after the next record, which ends the streak.
 fn check_imported_queue(records: Size, end: Place) {
-  var caller = Caller.reopen(List.filled(records, u64(0)))
-  if caller.reports != records { panic("importing made {caller.reports} reports") }
+  var (caller, _) = reopen(List.filled(records, u64(0)))
+  if caller.reports() != records { panic("importing made {caller.reports()} reports") }
   for record in caller.list.items().list()[..size / 10] {
-    for _ in 0..10 { caller.insert(end) }
-    caller.insert(:after(record))
+    for _ in 0..10 { _ = caller.insert(end) }
+    _ = caller.insert(:after(record))
   }
 
-  if caller.reports > records {
-    panic("a queue of {records} imported records made {caller.reports - records} reports")
+  if caller.reports() > records {
+    panic("a queue of {records} imported records made {caller.reports() - records} reports")
   }
 }
 
 fn check_both_ends() {
-  var caller = Caller.reopen([0])
+  var (caller, _) = reopen([0])
   for call in 0..size {
-    caller.insert(if call % 2 == 0 { :first } else { :last })
+    _ = caller.insert(if call % 2 == 0 { :first } else { :last })
   }
 
-  if caller.reports != 1 {
-    panic("growing from one record made {caller.reports - 1} reports")
+  if caller.reports() != 1 {
+    panic("growing from one record made {caller.reports() - 1} reports")
   }
 }
 
-// A caller that keeps a copy of every label, by slot.
-type Caller { list: OrderedList, saved: List<Label>, reports: Int, time: Duration }
-
-fn Caller.reopen(words: [u64]) -> Caller {
+// Checks a reopening, and returns its caller and the time that it took.
+fn reopen(words: [u64]) -> (Caller, Duration) {
   var labels = words.map(word => Label(word)), reports = 0
   start = Clock.monotonic()
   (list, items) = OrderedList.reopen(words.map(word => Label(word)), (record, change) => {
@@ -138,36 +137,12 @@ fn Caller.reopen(words: [u64]) -> Caller {
   if time > time_limit { panic("reopening took {time}") }
   if list.items().list() != in_order(items, words) { panic("the records are out of order") }
 
-  var saved = List.filled(words.size + 1, Label(0))
-  for record, item in items { saved[item.slot] = labels[record] }
-  caller = Caller { list, saved, reports, time }
+  caller = Caller.of_reopened(list, items, labels, reports)
   if not caller.is_in_step() { panic("the saved labels are wrong after reopening") }
-  caller
+  (caller, time)
 }
 
 fn in_order(items: [Item], words: [u64]) -> List<Item> {
   keys = List.filled_by(words.size, record => (words[record] == 0, words[record], record))
   keys.sorted().map(((_, _, record)) => items[record])
-}
-
-fn Caller.insert(edit self, place: Place) {
-  item = @list.insert(place, change => {
-    @saved[change.item.slot] = change.to
-    @reports += 1
-  })
-
-  @saved.grow_to(Int(item.slot) + 1, Label(0))
-  @saved[item.slot] = @list.label(item)
-}
-
-// Whether every saved label is current, and they rise from the first item to the last.
-fn Caller.is_in_step(self) -> Bool {
-  var previous = Label(0)
-  for item in @list.items() {
-    label = @saved[item.slot]
-    if label != @list.label(item) or label <= previous { return false }
-    previous = label
-  }
-
-  true
 }

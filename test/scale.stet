@@ -1,7 +1,7 @@
 // Makes a million calls of each workload, and fails if a saved label is wrong or relabelings aren't
 // few.
 import ../bench/outline { Editor }
-import ../bench/workloads { Caller, Workload }
+import ../bench/workloads { Driver, Workload }
 
 const calls = 1_000_000
 
@@ -22,23 +22,23 @@ fn main() {
 
 fn check_workloads() {
   for workload in Workload.all {
-    var caller = Caller.new(workload, calls)
-    caller.run(workload, calls)
-    if not caller.is_in_step() { panic("the saved labels are wrong after {workload}") }
-    if caller.relabelings > calls * relabelings_allowed_per_call(workload) {
-      panic("{workload} caused {caller.relabelings} relabelings")
+    var driver = Driver.new(workload, calls)
+    driver.run(workload, calls)
+    if not driver.caller.is_in_step() { panic("the saved labels are wrong after {workload}") }
+    if driver.relabelings() > calls * relabelings_allowed_per_call(workload) {
+      panic("{workload} caused {driver.relabelings()} relabelings")
     }
   }
 }
 
 // Moves half a million items in one call, into a gap that has no room for them.
 fn check_long_move() {
-  var caller = Caller.new(:move_zigzag, calls)
-  caller.run(:zigzag, 30)
-  caller.move_oldest(calls / 2)
-  if not caller.is_in_step() { panic("the saved labels are wrong after a long move") }
-  if not 1 <= caller.relabelings <= 1000 {
-    panic("a long move relabeled {caller.relabelings} items that stayed where they were")
+  var driver = Driver.new(:move_zigzag, calls)
+  driver.run(:zigzag, 30)
+  driver.move_oldest(calls / 2)
+  if not driver.caller.is_in_step() { panic("the saved labels are wrong after a long move") }
+  if not 1 <= driver.relabelings() <= 1000 {
+    panic("a long move relabeled {driver.relabelings()} items that stayed where they were")
   }
 }
 
@@ -51,8 +51,8 @@ fn check_outline(size: Size, rounds: Int, answers: (Int, Int, u64)) {
     editor.walk()
   }
 
-  if not editor.is_in_step() { panic("the saved labels are wrong after editing an outline") }
-  if (editor.earlier, editor.reports, editor.digest) != answers {
+  if not editor.caller.is_in_step() { panic("the saved labels are wrong after editing an outline") }
+  if (editor.earlier, editor.caller.reports(), editor.digest) != answers {
     panic("editing an outline gave different answers")
   }
 }
