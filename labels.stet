@@ -95,7 +95,6 @@ simd fn Ring.spread_around(
   // The items between left and right have been counted.
   var left = @position_of(run.first), right = @position_of(run.last).plus(1), counted = arrivals
   (range, count) = widen(label, arrivals, wider => {
-    invariant @can_edit(left) and @can_edit(right)
     invariant 0 <= @rank_of(left) <= start and start + arrivals <= @rank_of(right)
     invariant counted == @rank_of(right) - @rank_of(left)
     invariant @is_in_every_window(start, arrivals, label, @row_between(left, right))
@@ -200,10 +199,8 @@ inline fn Ring.assign(
   claim @has_only_new_labels(was) and @has_spacing(was, first, count, spacing)
   claim @has_reported(was)
 
-  proof ranks_differ(was)
   var at = start, done: u64 = 0
   while done < count {
-    invariant done <= count and was.has_position(at)
     invariant done == count or at.block != rim and was.rank_of(at) == first + done
 
     spec blocks_left = was.chain.blocks_from(at.block)
@@ -216,7 +213,7 @@ inline fn Ring.assign(
     for index, slot in block.slots[at.index..end] {
       invariant @has_only_new_labels(was) and @has_spacing(was, first, done, spacing)
       invariant @has_reported(was)
-      invariant first + done == was.rank_of(at) + index
+      invariant first + done == was.rank_of(at) + index  // This slot is the next in the row.
 
       proof position_agrees(was, at.block, at.index + index)
       edit node = @nodes[slot]

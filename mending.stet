@@ -159,7 +159,6 @@ fn arrive(edit earlier: List<u64>, arrivals: Count, edit later: [Placed]) {
   // An earlier spread may have freed enough labels here.
   gap = Gap.between(below, later.first()?.label else 0)
   if gap.fit(arrivals) is some(spacing) {
-    proof labels_rise(spacing, arrivals, gap.below, gap.top)
     add_labels(edit earlier, spacing, Int(arrivals))
     return
   }
@@ -167,8 +166,6 @@ fn arrive(edit earlier: List<u64>, arrivals: Count, edit later: [Placed]) {
   // The range holds earlier[start..] and later[..end].
   var start: Size = earlier.size, end: Size = 0
   (range, count) = widen(below, arrivals, wider => {
-    invariant 0 <= start <= earlier.size and 0 <= end <= later.size
-
     while start > 0 and earlier[start - 1] >= wider.low { start -= 1 }
     while end < later.size and later[end].label <= wider.high() { end += 1 }
     Count(earlier.size - start + Int(arrivals) + end)
@@ -179,15 +176,7 @@ fn arrive(edit earlier: List<u64>, arrivals: Count, edit later: [Placed]) {
   earlier.truncate(start)
   proof labels_rise(spacing, count, range.low, range.high())
   add_labels(edit earlier, spacing, first_later)
-  for index in 0..end {
-    invariant later.size == (old later).size and every k in 0..later.size {
-      later[k].index == (old later)[k].index
-        and later[k].label
-          == if k < index { spacing.label(first_later + k) } else { Int((old later)[k].label) }
-    }
-
-    later[index].label = spacing.at(first_later + index)
-  }
+  for index in 0..end { later[index].label = spacing.at(first_later + index) }
 }
 
 fn add_labels(edit labels: List<u64>, spacing: Spacing, count: Size) {

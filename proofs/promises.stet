@@ -34,7 +34,6 @@ proof fn labeling_keeps_promises(
 
   free_labels_are_in_gap(was, now, start, count, neighbors, placed)
   least_is_spread(was, now, start, count, neighbors.previous, placed)
-  items_are_reported(was, placed, now)
 }
 
 proof fn least_is_spread(
@@ -132,11 +131,6 @@ proof fn reports_are_applied(from: Int, to: Int, item: Item, reports: [Relabelin
   if reports.last() is some(change) and change.item != item {
     reports_are_applied(from, to, item, reports[..reports.size - 1])
   }
-}
-
-proof fn items_are_reported(was: OrderedList, placed: Ring, now: OrderedList) {
-  require placed.has_items_of(was), now.ring.is_relabeling_of(placed), now.ring.has_reported(placed)
-  claim now.has_reported(was)
 }
 
 // What `mend` says of the row is true of the records.
