@@ -322,6 +322,8 @@ calls of one kind.
 | Always inserting between the two newest items | 160 | 17 (21 over 20 million calls) |
 | Moving runs of four at random | 1,000 | 0 |
 
+The 0 for adding at an end needs free labels there. Without them, it's like any crowded place.
+
 To measure your own machine, run `stet build bench/main.stet -o tmp/bench && tmp/bench`. In the same
 way, test/reopen.stet times reopening, test/clear.stet times emptying, and bench/edit_outline.stet
 grows an outline from a million items to 5.5 million. Its thirty million mixed calls take 6.8 s, its
